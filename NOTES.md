@@ -1,0 +1,19 @@
+# Notes
+
+## Open questions
+- **Which devices are left out when they can't all fit?** SPEC.md doesn't say. The plan leaves out as
+  little current as it can, and evenness comes second. So it may drop several small lights to fit one
+  heater, and no device has priority over another.
+- **Which way does a current round?** Down, to the nanoampere, so that six 400 W lamps at 120 V do fit
+  a 20 A breaker. A phase's unrounded current can therefore pass its rating by less than a
+  nanoampere for each rating on it.
+- **Does a field that isn't a load, such as a weight, need a tag?** It needs a tag or a `skip`, whatever
+  its type, since nothing else tells it apart from a load that somebody forgot to tag.
+
+## Rules that always hold
+1. Each of my devices is on exactly one phase or in the unplaced list, and is never split.
+2. A phase's total is the sum of its devices' currents.
+3. No phase's total is over its breaker's rating.
+4. A device is never left unplaced while a phase has room for it.
+5. A device's current counts every rating that I tagged, at the voltage and power factor that I stated.
+6. A field with no tag, or watts with no power factor, is refused and I'm told where. Nothing is guessed.
