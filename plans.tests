@@ -1,0 +1,30 @@
+fn devices_of(currents: [Current]) -> List<Device> {
+  List.filled_by(currents.size, id => Device { id, name: "device {id}", current: currents[id] })
+}
+
+fn ids(devices: [Device]) -> List<Int> { devices.map(device => Int(device.id)) }
+
+test "a proposal that fits is followed, right up to the rating" {
+  plan = assemble(devices_of([4, 10, 6, 1.5]), [10, 10, 10], [2, 0, 2, 1])
+  expect plan.phases.map(phase => ids(phase.devices)) == [[1], [3], [0, 2]]
+  expect plan.phases.map(phase => phase.current) == [10, 1.5, 10]
+  expect plan.unplaced.is_empty()
+}
+
+test "a proposal that would trip a breaker is overruled" {
+  plan = assemble(devices_of([6, 4.000_000_001, 11]), [10, 10, 10], [0, 0, 1])
+  expect plan.phases.map(phase => ids(phase.devices)) == [[0], [1], []]
+  expect ids(plan.unplaced) == [2]
+}
+
+test "a device with no proposal gets spare room, but not the room that's meant for another" {
+  plan = assemble(devices_of([5, 2, 8]), [10, 0, 0], [none, none, 0])
+  expect ids(plan.phases[0].devices) == [1, 2]
+  expect ids(plan.unplaced) == [0]
+}
+
+test "the largest currents don't overflow a total" {
+  most: Current = 9_223_372_036.854_775_807
+  plan = assemble(devices_of([most, most]), [most, 0, 0], [0, 0])
+  expect plan.phases[0].current == most and ids(plan.unplaced) == [1]
+}
