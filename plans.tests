@@ -1,8 +1,4 @@
-fn devices_of(currents: [Current]) -> List<Device> {
-  List.filled_by(currents.size, id => Device { id, name: "device {id}", current: currents[id] })
-}
-
-fn ids(devices: [Device]) -> List<Int> { devices.map(device => Int(device.id)) }
+import ./helpers { devices_of, ids }
 
 test "a proposal that fits is followed, right up to the rating" {
   plan = assemble(devices_of([4, 10, 6, 1.5]), [10, 10, 10], [2, 0, 2, 1])
