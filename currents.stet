@@ -29,6 +29,8 @@ pub fn Currents.lowest(self) -> F64 { min(@phases[0], min(@phases[1], @phases[2]
 
 pub fn Currents.highest(self) -> F64 { max(@phases[0], max(@phases[1], @phases[2])) }
 
+pub fn Currents.sum(self) -> F64 { @phases[0] + @phases[1] + @phases[2] }
+
 pub fn Currents.spread(self) -> F64 { @highest() - @lowest() }
 
 // Of two phases that are level, the earlier comes first.

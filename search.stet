@@ -1,19 +1,39 @@
 // Looks for the best phase for each device. It only proposes, and plans.assemble decides.
-import ./currents { Currents, nanoamperes }
-import ./layouts { Layout }
+import ./currents { Currents, exact_limit, nanoamperes }
+import ./exhaustive { Puzzle }
+import ./layouts { Layout, Tally }
 import ./plans { Device, PhaseIndex, Ratings }
 
-// Returns a choice for each device, in the same order.
-pub fn propose(devices: [Device], ratings: Ratings) -> List<PhaseIndex?> {
-  // The largest go first, since small ones can fill the gaps that are left.
+// How many steps a search may take, since trying every layout of a large inventory would never end.
+pub const default_effort = 4_000_000
+
+// A choice for each device, in the same order. `is_best` says that no better one exists.
+pub data Proposal { choices: List<PhaseIndex?>, is_best: Bool }
+
+// The loads are in order, largest first, since small ones can fill the gaps that are left.
+type Search { loads: List<F64>, ratings: Currents, best: Layout, is_best: Bool = false }
+
+pub fn propose(devices: [Device], ratings: Ratings, effort: Size = default_effort) -> Proposal {
   var order = List.filled_by(devices.size, at => at)
   order.retain(at => ratings.any(rating => devices[at].current <= rating))
   order.sort_by_int(at => -devices[at].current.units)
 
-  loads = order.map(at => nanoamperes(devices[at].current))
-  layout = Layout {}.filled(loads, Currents.of(ratings))
+  var search = Search(order.map(at => nanoamperes(devices[at].current)), Currents.of(ratings))
+  search.try_everything(effort)
 
   var choices = List<PhaseIndex?>.filled(devices.size, none)
-  for rank, at in order { choices[at] = layout.choices[rank] }
-  choices
+  for rank, at in order { choices[at] = search.best.choices[rank] }
+  Proposal { choices, is_best: search.is_best and search.loads.sum() < exact_limit }
+}
+
+fn Search.new(take loads: List<F64>, ratings: Currents) -> Search {
+  best = Layout {}.filled(loads, ratings)
+  Search { loads, ratings, best }
+}
+
+fn Search.try_everything(edit self, max_steps: Int) {
+  puzzle = Puzzle { loads: @loads, start: Tally {}, ratings: @ratings }
+  outcome = puzzle.solve(@best.tally.score(), max_steps)
+  if outcome.better is some(layout) { @best = layout }
+  @is_best = outcome.is_finished
 }

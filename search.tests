@@ -1,13 +1,80 @@
+import random
 import ./helpers { devices_of }
+import ./plans { Plan, assemble }
+import ./units { Amperes, Current }
+
+fn plan_for(currents: [Current], ratings: Ratings, effort: Size = default_effort) -> Plan {
+  devices = devices_of(currents)
+  assemble(devices, ratings, propose(devices, ratings, effort).choices)
+}
+
+// The current that's left out, and the gap between the heaviest phase and the lightest.
+fn score_of(plan: Plan) -> (Amperes, Amperes) {
+  totals = plan.phases.map(phase => Amperes(phase.current)).sorted()
+  (plan.unplaced.sum(device => Amperes(device.current)), totals[2] - totals[0])
+}
+
+// The model. It tries all four places for every device.
+fn best_score(currents: [Current], ratings: Ratings) -> (Amperes, Amperes) {
+  var best = (currents.sum(current => Amperes(current)), Amperes(0))
+  for code in 0..4.pow(currents.size) {
+    var totals: [Amperes; 4] = [0, 0, 0, 0]
+    for at, current in currents { totals[(code >> (2 * at)) & 3] += current }
+    [a, b, c, unplaced] = totals
+    if a <= ratings[0] and b <= ratings[1] and c <= ratings[2] {
+      best = min(best, (unplaced, max(a, max(b, c)) - min(a, min(b, c))))
+    }
+  }
+
+  best
+}
 
 test "equal devices are dealt out in turn" {
-  expect propose(devices_of([2, 2, 2, 2]), [16, 16, 16]) == [0, 1, 2, 0]
+  expect propose(devices_of([2, 2, 2, 2]), [16, 16, 16]).choices == [0, 1, 2, 0]
 }
 
 test "small devices even out the large ones, whatever their order" {
-  expect propose(devices_of([1, 3, 4, 2, 2]), [16, 16, 16]) == [1, 1, 0, 2, 2]
+  expect propose(devices_of([1, 3, 4, 2, 2]), [16, 16, 16]).choices == [1, 1, 0, 2, 2]
 }
 
 test "a device goes only where its phase's own rating allows" {
-  expect propose(devices_of([9, 9, 21, 4]), [5, 20, 5]) == [1, 1, none, 0]
+  expect propose(devices_of([9, 9, 21, 4]), [5, 20, 5]).choices == [1, 1, none, 0]
+}
+
+test "everything is placed where largest first would leave one out" {
+  currents: List<Current> = [5, 5, 4, 4, 3, 3, 3]
+  expect score_of(plan_for(currents, [9, 9, 9], effort: 0)) == (3, 0)
+  expect score_of(plan_for(currents, [9, 9, 9])) == (0, 0)
+}
+
+test "placing more comes before evenness" {
+  expect score_of(plan_for([12, 1, 1, 1], [16, 16, 16])) == (0, 11)
+  expect score_of(plan_for([6, 5, 5], [10, 0, 0])) == (6, 10)
+}
+
+test "a search with no effort doesn't call its answer the best" {
+  expect not propose(devices_of([5, 5, 4, 4, 3, 3, 3]), [9, 9, 9], effort: 0).is_best
+}
+
+test "nor does one whose sums were too large to be exact" {
+  expect propose(devices_of([4e6, 4e6]), [5e6, 5e6, 5e6]).is_best
+  expect not propose(devices_of([4e6, 4e6, 4e6]), [5e6, 5e6, 5e6]).is_best
+}
+
+// The numbers are few, so that ties and exact fits are common. A step of one nanoampere finds any
+// bound that rounds the wrong way.
+test "small inventories get the model's score" {
+  var rng = random.new(1)
+  for _ in 0..1500 {
+    step = rng.choice([1, 434_782_608]) else never
+    largest = rng.between(1, 20)
+    currents = List.filled_by(rng.below(8), _ => Current(Amperes.units(step * rng.below(largest))))
+    var ratings: Ratings = [Amperes.units(step * rng.below(3 * largest)); 3]
+    for edit rating in ratings {
+      if rng.chance(0.3) { rating = Amperes.units(step * rng.below(3 * largest)) }
+    }
+
+    expect score_of(plan_for(currents, ratings)) == best_score(currents, ratings)
+    expect propose(devices_of(currents), ratings).is_best
+  }
 }

@@ -1,0 +1,87 @@
+// Finds the best layout of some loads by branch and bound.
+import ./currents { Currents }
+import ./layouts { Layout, Score, Tally }
+import ./plans { PhaseIndex }
+
+// The loads are in order, largest first. They're added to `start`, which counts any others.
+pub data Puzzle { loads: List<F64>, start: Tally, ratings: Currents }
+
+// If the search finished, no layout is better than `better`, or than the score to beat if it's
+// none.
+pub data Outcome { better: Layout?, is_finished: Bool, steps: Int }
+
+// The first `depth` loads have been decided, and `choice` is for the last of them.
+data Branch { depth: Size, choice: PhaseIndex?, tally: Tally }
+
+// Looks for the best layout that beats a score, and gives up after about `max_steps` steps.
+pub fn Puzzle.solve(self, to_beat: Score, max_steps: Int) -> Outcome {
+  var remaining = List.filled(@loads.size + 1, 0.0)
+  for at, load in reverse @loads { remaining[at] = remaining[at + 1] + load }
+
+  var better: Layout? = none, best = to_beat, steps = @loads.size + 1
+  var choices = List<PhaseIndex?>.filled(@loads.size, none)
+  var pending: List<Branch> = [Branch { depth: 0, choice: none, tally: @start }]
+  while steps < max_steps and pending.pop() is some(branch) {
+    steps += 1
+    if branch.depth > 0 { choices[branch.depth - 1] = branch.choice }
+
+    if branch.depth < @loads.size {
+      if @might_beat(best, branch.tally, remaining[branch.depth]) { @extend(branch, edit pending) }
+    } else if branch.tally.score() < best {
+      best = branch.tally.score()
+      better = Layout { choices, tally: branch.tally }
+      steps += choices.size
+    }
+  }
+
+  Outcome { better, is_finished: pending.is_empty(), steps }
+}
+
+// Returns false only if no way to decide the remaining current could beat `best`.
+fn Puzzle.might_beat(self, best: Score, tally: Tally, remaining: F64) -> Bool {
+  smallest = @loads[@loads.size - 1]
+  var room = 0.0
+  for gap in (@ratings - tally.totals).phases {
+    if gap >= smallest { room += gap }
+  }
+
+  placeable = min(remaining, room)
+  unplaced = tally.unplaced + (remaining - placeable)
+  if unplaced != best.unplaced { return unplaced < best.unplaced }
+
+  // Even if that current could be poured in like water, the lightest phase would rise no higher.
+  totals = tally.totals
+  mean = (totals.sum() + placeable) / 3.0
+  lighter_pair = (totals.sum() - totals.highest() + placeable) / 2.0
+  lightest = min(min(totals.lowest() + placeable, lighter_pair), min(mean, @ratings.lowest()))
+  max(totals.highest(), mean) - lightest < best.spread
+}
+
+// Adds a branch for each choice for the next load, so that the lightest phase is tried first.
+//
+// Layouts that differ only by swapping two equal loads, or two phases that are alike, have the same
+// score. So it skips any choice that such a swap would turn into an earlier one, where unplaced
+// counts as the last.
+fn Puzzle.extend(self, branch: Branch, edit pending: List<Branch>) {
+  load = @loads[branch.depth]
+  depth = branch.depth + 1
+  pending.push(Branch { depth, choice: none, tally: branch.tally.plus(load, none) })
+
+  is_repeat = branch.depth > 0 and load == @loads[branch.depth - 1]
+  earliest = if is_repeat { branch.choice else return } else { 0 }
+  for index in reverse branch.tally.totals.lightest_first() {
+    if index < earliest or @has_earlier_twin(branch.tally.totals, index) { continue }
+
+    tally = branch.tally.plus(load, index)
+    if tally.totals.is_within(@ratings) { pending.push(Branch { depth, choice: index, tally }) }
+  }
+}
+
+fn Puzzle.has_earlier_twin(self, totals: Currents, index: PhaseIndex) -> Bool {
+  for other in 0..index {
+    is_level = totals.phases[other] == totals.phases[index]
+    if is_level and @ratings.phases[other] == @ratings.phases[index] { return true }
+  }
+
+  false
+}
