@@ -19,7 +19,7 @@ pub fn propose(devices: [Device], ratings: Ratings, effort: Size = default_effor
   order.sort_by_int(at => -devices[at].current.units)
 
   var search = Search(order.map(at => nanoamperes(devices[at].current)), Currents.of(ratings))
-  search.try_everything(effort)
+  search.settle_largest(effort)
 
   var choices = List<PhaseIndex?>.filled(devices.size, none)
   for rank, at in order { choices[at] = search.best.choices[rank] }
@@ -31,9 +31,24 @@ fn Search.new(take loads: List<F64>, ratings: Currents) -> Search {
   Search { loads, ratings, best }
 }
 
-fn Search.try_everything(edit self, max_steps: Int) {
-  puzzle = Puzzle { loads: @loads, start: Tally {}, ratings: @ratings }
-  outcome = puzzle.solve(@best.tally.score(), max_steps)
-  if outcome.better is some(layout) { @best = layout }
-  @is_best = outcome.is_finished
+fn Search.consider(edit self, take layout: Layout) {
+  if layout.tally.score() < @best.tally.score() { @best = layout }
+}
+
+// Finds the best layout of the few largest loads and fills in the rest, and then does the same with
+// more and more of them. A search of all the loads at once would spend its steps on the smallest,
+// and never go back to a large one that was badly placed.
+fn Search.settle_largest(edit self, max_steps: Int) {
+  var count = 0, steps = 0
+  while not @is_best and steps < max_steps {
+    count = min(count + 1 + count / 2, @loads.size)
+    puzzle = Puzzle { loads: @loads[..count], start: Tally {}, ratings: @ratings }
+    is_whole = count == @loads.size
+    rival = if is_whole { @best } else { Layout {}.filled(puzzle.loads, @ratings) }
+
+    outcome = puzzle.solve(rival.tally.score(), max_steps - steps)
+    if outcome.better is some(layout) { @consider(layout.filled(@loads, @ratings)) }
+    @is_best = is_whole and outcome.is_finished
+    steps += outcome.steps + @loads.size
+  }
 }

@@ -78,3 +78,10 @@ test "small inventories get the model's score" {
     expect propose(devices_of(currents), ratings).is_best
   }
 }
+
+test "badly placed large devices are mended, however many small ones there are" {
+  small = List.filled_by(200, at => Current(Amperes.units(1_000_000 + 7919 * at)))
+  large: List<Current> = [50, 50, 40, 40, 30, 30, 30]
+  expect not plan_for(small + large, [91, 91, 91], effort: 0).unplaced.is_empty()
+  expect plan_for(small + large, [91, 91, 91]).unplaced.is_empty()
+}
