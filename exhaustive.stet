@@ -4,7 +4,7 @@ import ./layouts { Layout, Score, Tally }
 import ./plans { PhaseIndex }
 
 // The loads are in order, largest first. They're added to `start`, which counts any others.
-pub data Puzzle { loads: List<F64>, start: Tally, ratings: Currents }
+pub data Puzzle { loads: [F64], start: Tally, ratings: Currents }
 
 // If the search finished, no layout is better than `better`, or than the score to beat if it's
 // none.

@@ -1,6 +1,6 @@
 const anything = Score { unplaced: 1e9, spread: 0.0 }
 
-fn puzzle_of(take loads: List<F64>, start: Tally = Tally {}) -> Puzzle {
+fn puzzle_of(loads: [F64], start: Tally = Tally {}) -> Puzzle {
   Puzzle { loads, start, ratings: Currents {} + 16 }
 }
 

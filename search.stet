@@ -1,11 +1,15 @@
 // Looks for the best phase for each device. It only proposes, and plans.assemble decides.
+import random
 import ./currents { Currents, exact_limit, nanoamperes }
 import ./exhaustive { Puzzle }
-import ./layouts { Layout, Tally }
+import ./layouts { Layout, Score, Tally }
 import ./plans { Device, PhaseIndex, Ratings }
 
 // How many steps a search may take, since trying every layout of a large inventory would never end.
 pub const default_effort = 4_000_000
+
+// A group has to be small enough to search in full many times over.
+const group_size = 10
 
 // A choice for each device, in the same order. `is_best` says that no better one exists.
 pub data Proposal { choices: List<PhaseIndex?>, is_best: Bool }
@@ -19,7 +23,8 @@ pub fn propose(devices: [Device], ratings: Ratings, effort: Size = default_effor
   order.sort_by_int(at => -devices[at].current.units)
 
   var search = Search(order.map(at => nanoamperes(devices[at].current)), Currents.of(ratings))
-  search.settle_largest(effort)
+  search.settle_largest(effort / 2)
+  search.rework_groups(effort / 2)
 
   var choices = List<PhaseIndex?>.filled(devices.size, none)
   for rank, at in order { choices[at] = search.best.choices[rank] }
@@ -50,5 +55,30 @@ fn Search.settle_largest(edit self, max_steps: Int) {
     if outcome.better is some(layout) { @consider(layout.filled(@loads, @ratings)) }
     @is_best = is_whole and outcome.is_finished
     steps += outcome.steps + @loads.size
+  }
+}
+
+// Lifts out a random group of loads and puts them back in the best way, again and again. The seed
+// is fixed, so that the same inventory always gets the same plan.
+fn Search.rework_groups(edit self, max_steps: Int) {
+  var rng = random.new(0), steps = 0
+  while not @is_best and steps < max_steps {
+    var group = List.filled_by(min(group_size, @loads.size), _ => rng.below(@loads.size))
+    group.sort()
+    group.dedup()
+
+    var start = @best.tally
+    for at in group { start = start.plus(-@loads[at], @best.choices[at]) }
+
+    loads = group.map(at => @loads[at])
+    puzzle = Puzzle { loads, start, ratings: @ratings }
+    outcome = puzzle.solve(@best.tally.score(), max_steps - steps)
+    if outcome.better is some(layout) {
+      for member, at in group { @best.choices[at] = layout.choices[member] }
+      @best.tally = layout.tally
+    }
+
+    @is_best = @best.tally.score() == Score { unplaced: 0.0, spread: 0.0 }
+    steps += outcome.steps
   }
 }

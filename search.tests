@@ -85,3 +85,55 @@ test "badly placed large devices are mended, however many small ones there are" 
   expect not plan_for(small + large, [91, 91, 91], effort: 0).unplaced.is_empty()
   expect plan_for(small + large, [91, 91, 91]).unplaced.is_empty()
 }
+
+// Cuts each of three full phases into pieces, so that a plan with nothing left out is known to
+// exist.
+fn pieces_of_full_phases(seed: Int, pieces_each: Int) -> List<Current> {
+  var rng = random.new(seed), currents = List<Current>()
+  for _ in 0..3 {
+    var cuts = List.filled_by(pieces_each - 1, _ => rng.below(6300)) + [0, 6300]
+    cuts.sort()
+    for at in 1..cuts.size {
+      currents.push(Amperes.units((cuts[at] - cuts[at - 1]) * 10_000_000))
+    }
+  }
+
+  currents
+}
+
+test "devices that exactly fill the supply are all placed" {
+  currents = pieces_of_full_phases(each(0..3), each(4, 8, 20, 50))
+  expect score_of(plan_for(currents, [63, 63, 63])) == (0, 0)
+}
+
+test "reworking groups evens out what largest first leaves, and keeps its tally true" {
+  var rng = random.new(each(0..3))
+  loads = List.filled_by(100, _ => F64(rng.between(50_000, 100_000))).sorted().reversed()
+  var search = Search(loads, Currents {} + 1e9)
+  expect search.best.tally.totals.spread() > 10_000.0
+
+  search.rework_groups(500_000)
+  expect search.best.tally.totals.spread() < 100.0
+
+  var recounted = Tally {}
+  for at, load in loads { recounted = recounted.plus(load, search.best.choices[at]) }
+  expect recounted == search.best.tally
+}
+
+test "no search is worse than largest first, and its choices are all followed" (
+  currents: List<Current>,
+  ratings: Ratings,
+  effort: u16,
+) {
+  devices = devices_of(currents)
+  proposal = propose(devices, ratings, effort)
+  plan = assemble(devices, ratings, proposal.choices)
+  if currents.sum(nanoamperes) < exact_limit {
+    expect score_of(plan_for(currents, ratings, effort: 0)) >= score_of(plan)
+    for device in devices {
+      if proposal.choices[device.id] is some(index) {
+        expect plan.phases[index].devices.has(device)
+      }
+    }
+  }
+}
