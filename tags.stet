@@ -1,0 +1,77 @@
+// The tags that a caller puts on a record's fields, and the rules for which go together.
+import type_parts { Place, Refused }
+import ./units { PowerFactor }
+
+pub type Tag =
+  | amperes
+  | volt_amperes
+  | watts  // These are at the power factor in the same record's :power_factor field.
+  | watts_at(PowerFactor)
+  | power_factor
+  | name
+
+// What a field's type holds, if it holds anything.
+pub table Kind | description: Str {
+  number       | "a number"
+  text         | "text"
+  record       | "a record"
+}
+
+// A field as its type declares it.
+pub data Column { name: Text, tag: Tag?, kind: Kind, place: Place? = none }
+
+table kind_for(tag: Tag) -> Kind {
+  :amperes or :volt_amperes or :watts or :watts_at(_) or :power_factor => :number
+  :name => :text
+}
+
+table is_load(tag: Tag) -> Bool {
+  :amperes or :volt_amperes or :watts or :watts_at(_) => true
+  :power_factor or :name                              => false
+}
+
+// Returns each column's tag. It fails, at every field that's at fault, unless records of this type
+// can be read without a guess.
+pub fn checked_tags(record: Str, columns: [Column]) -> List<Tag> fails Refused {
+  claim if succeeds {
+    every column in columns { column.tag is not none }
+  }
+
+  claim if succeeds and columns.any(column => column.tag == :watts) {
+    columns.any(column => column.tag == :power_factor)
+  }
+
+  var refusals = List<Refused>()
+  for column in columns {
+    if fault(column, columns) is some(why) {
+      refusals.push(Refused { message: "{record}.{column.name} {why}.", at: column.place })
+    }
+  }
+
+  if refusals.first() is some(first) { fail Refused { ..first, others: refusals[1..] } }
+
+  tags = columns.filter_map(column => column.tag)
+  if not tags.any(is_load) {
+    fail Refused { message: "{record} has no field that's tagged as a load." }
+  }
+
+  tags
+}
+
+fn fault(column: Column, columns: [Column]) -> Text? {
+  tag = column.tag else return "has no unit tag. Tag it, or skip it if it isn't a load"
+
+  if column.kind != kind_for(tag) {
+    return "holds {column.kind.description}, but its tag is for {kind_for(tag).description}"
+  }
+
+  if tag == :watts and not columns.any(other => other.tag == :power_factor) {
+    return "is in watts but has no power factor. Tag a field :power_factor, or use :watts_at"
+  }
+
+  if not is_load(tag) and columns.count(other => other.tag == tag) > 1 {
+    return "shares a tag that only one field can have"
+  }
+
+  none
+}

@@ -1,0 +1,50 @@
+fn number(name: Str, tag: Tag?) -> Column { Column { name, tag, kind: :number } }
+
+fn refusals(columns: [Column]) -> List<Text> {
+  _ = checked_tags("Fan", columns) catch refused {
+    return [refused.message].list() + refused.others.map(other => other.message)
+  }
+
+  []
+}
+
+test "fields that are all tagged give their tags in order" {
+  label = Column { name: "label", tag: :name, kind: :text }
+  tags = checked_tags("Fan", [label, number("power", :watts), number("pf", :power_factor)])
+  expect tags == [:name, :watts, :power_factor]
+}
+
+test "each field without a tag is refused by name" {
+  expect refusals([number("motor", none), number("lamp", :amperes), number("heat", none)]) == [
+    "Fan.motor has no unit tag. Tag it, or skip it if it isn't a load.",
+    "Fan.heat has no unit tag. Tag it, or skip it if it isn't a load.",
+  ]
+}
+
+test "watts need a power factor, which another field's fixed one doesn't give them" {
+  expect refusals([number("heat", :watts_at(1))]) == []
+  expect refusals([number("heat", :watts_at(1)), number("motor", :watts)]) == [
+    "Fan.motor is in watts but has no power factor. Tag a field :power_factor, or use :watts_at.",
+  ]
+}
+
+test "a record can't have two power factors" {
+  columns = [number("motor", :watts), number("low", :power_factor), number("high", :power_factor)]
+  expect refusals(columns) == [
+    "Fan.low shares a tag that only one field can have.",
+    "Fan.high shares a tag that only one field can have.",
+  ]
+}
+
+test "a tag has to suit its field's type" {
+  expect refusals([Column { name: "motor", tag: :amperes, kind: :text }, number("serial", :name)])
+    == [
+      "Fan.motor holds text, but its tag is for a number.",
+      "Fan.serial holds a number, but its tag is for text.",
+    ]
+}
+
+test "a type with no load is refused" {
+  expect refusals([number("pf", :power_factor)]) == ["Fan has no field that's tagged as a load."]
+  expect refusals([]) == ["Fan has no field that's tagged as a load."]
+}
