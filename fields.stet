@@ -1,0 +1,104 @@
+// Takes any caller's record apart into plain values, each with the tag that its field was given.
+import type_parts { Optional, Refused }
+import ./tags { Column, Kind, Tag, checked_tags }
+
+pub type Value = absent | number(F64) | text(Text) | record(Record)
+pub data Record { type_name: Text, fields: List<Field> }
+pub data Field { name: Text, tag: Tag, value: Value }
+
+// A record type that describes a device. Its line gives each field a tag, or skips it.
+pub trait Rated reads {
+  note Tag
+
+  else "A tagged field holds a number or text. Skip any other field."
+
+  internal const kind: Kind
+  internal value(self) -> Value uses nothing
+}
+
+every record of Rated is Rated {
+  kind = :record
+
+  // This is worked out when the caller's program is built, so a refusal stops the build.
+  const tags: List<Tag> = tags_of<Self>()
+
+  fn value(self) -> Value {
+    var fields = List<Field>()
+    for part in Self {
+      fields.push(Field { name: part.name, tag: tags[part.index], value: self[part].value() })
+    }
+
+    :record(Record { type_name: Self.facts.name, fields })
+  }
+}
+
+fn tags_of<R: record of Rated>() -> List<Tag> fails Refused {
+  var columns = List<Column>()
+  for part<F> in R {
+    columns.push(Column { name: part.name, tag: part.note, kind: F.kind, place: part.place })
+  }
+
+  checked_tags(R.facts.name, columns)
+}
+
+// A refined or distinct type is read as the one beneath it.
+every wrapper of Rated is Rated {
+  kind = kind_beneath<Self>()
+
+  fn value(self) -> Value {
+    for part in Self { return self[part].value() }
+    never
+  }
+}
+
+fn kind_beneath<W: wrapper of Rated>() -> Kind {
+  for _<F> in W { return F.kind }
+  never
+}
+
+trait PlainNumber: Number {}
+
+u8 is PlainNumber
+u16 is PlainNumber
+u32 is PlainNumber
+u64 is PlainNumber
+i8 is PlainNumber
+i16 is PlainNumber
+i32 is PlainNumber
+Int is PlainNumber
+i128 is PlainNumber
+F64 is PlainNumber
+
+every PlainNumber is Rated {
+  kind = :number
+  fn value(self) -> Value { :number(F64(self)) }
+}
+
+every Decimal is Rated {
+  kind = :number
+  fn value(self) -> Value { :number(F64(self)) }
+}
+
+// It goes by its printed digits, since widening would turn 1.6 into 1.600000024. An infinity or a
+// NaN has no digits.
+F32 is Rated {
+  kind = :number
+  fn value(self) -> Value { :number("{self}".to_float() else F64(self)) }
+}
+
+Text is Rated {
+  kind = :text
+  fn value(self) -> Value { :text(self) }
+}
+
+Str is Rated {
+  kind = :text
+  fn value(self) -> Value { :text(self) }
+}
+
+Optional<T: Rated> is Rated {
+  kind = T.kind
+  fn value(self) -> Value {
+    if self is some(inner) { inner.value() } else { :absent }
+  }
+}
