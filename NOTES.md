@@ -17,3 +17,8 @@
 4. A device is never left unplaced while a phase has room for it.
 5. A device's current counts every rating that I tagged, at the voltage and power factor that I stated.
 6. A field with no tag, or watts with no power factor, is refused and I'm told where. Nothing is guessed.
+
+## Other rules
+- Ratings and power factors are read to nine decimal places. A power factor that then comes to 0 is refused.
+- A rating or a device's current over about 9.2 billion can't be held, and is refused as too large.
+- A power factor is only checked where a rating in watts uses it.

@@ -6,6 +6,11 @@ pub type Value = absent | number(F64) | text(Text) | record(Record)
 pub data Record { type_name: Text, fields: List<Field> }
 pub data Field { name: Text, tag: Tag, value: Value }
 
+// Returns the first field that has this tag.
+pub fn Record.tagged(self, tag: Tag) -> read Field? {
+  @fields.first_where(field => field.tag == tag)
+}
+
 // A record type that describes a device. Its line gives each field a tag, or skips it.
 pub trait Rated reads {
   note Tag

@@ -1,0 +1,87 @@
+// Works out a record's current from its tagged fields, or says which field it can't use and why.
+import ./fields { Field, Record }
+import ./units { Amperes, Current, Demand, Power, PowerFactor, Ratio, Voltage }
+
+pub type Reason = no_power_factor | bad_power_factor(F64) | bad_rating(F64) | no_rating | too_large
+
+// `index` is the record's position in the list that was being added, and `name` is its name if it
+// has one. `field` is empty if the fault is in the record as a whole.
+pub data Place { record: Text, index: Size, name: Text?, field: Text = "" }
+
+pub data Refusal { place: Place, reason: Reason }
+
+Place is Shown {
+  fn text(self) -> Text {
+    path = if @field.is_empty() { "{@record}[{@index}]" } else { "{@record}[{@index}].{@field}" }
+    if @name is some(name) { "{path} ({name})" } else { path }
+  }
+}
+
+Refusal is Shown {
+  fn text(self) -> Text {
+    why = match @reason {
+      :no_power_factor => "a rating in watts needs a power factor"
+      :bad_power_factor(found) => "a power factor is above 0 and at most 1, not {found}"
+      :bad_rating(found) => "a rating is a finite number that's 0 or more, not {found}"
+      :no_rating => "none of its ratings is given"
+      :too_large => "the load is too large to count"
+    }
+
+    "{@place}: {why}"
+  }
+}
+
+pub fn place_of(record: Record, index: Size) -> Place {
+  name: Text? = if record.tagged(:name)?.value is some(:text(text)) { text } else { none }
+  Place { record: record.type_name, index, name }
+}
+
+// Adds up all of the record's ratings.
+pub fn current_of(record: Record, place: Place, voltage: Voltage) -> Current fails Refusal {
+  var currents = List<Current>()
+  for field in record.fields {
+    :number(amount) = field.value else continue
+    at = place.inside(field)
+    converted: Current? = match field.tag {
+      :amperes => Current(rating<Amperes>(amount, at))
+      :volt_amperes => units.current_of_volt_amperes(rating<Power>(amount, at), voltage)
+      :watts => units.current_of_watts(
+        rating<Power>(amount, at),
+        voltage,
+        power_factor_for(field, record, place),
+      )
+      :watts_at(factor) => units.current_of_watts(rating<Power>(amount, at), voltage, factor)
+      :power_factor | :name => continue
+    }
+
+    currents.push(converted else fail at.refusal(:too_large))
+  }
+
+  // Taking it for 0 A would hide a load that somebody forgot to fill in.
+  if currents.is_empty() { fail place.refusal(:no_rating) }
+
+  var total: Amperes = 0
+  for current in currents {
+    total = total.checked_add(current) else fail place.refusal(:too_large)
+  }
+
+  total
+}
+
+fn rating<D: Decimal>(amount: F64, place: Place) -> D fails Refusal {
+  if not amount.is_finite() or amount < 0.0 { fail place.refusal(:bad_rating(amount)) }
+  D.from_float(amount, :half_even) else fail place.refusal(:too_large)
+}
+
+fn power_factor_for(watts: Field, record: Record, place: Place) -> PowerFactor fails Refusal {
+  if record.tagged(:power_factor) is some(field) and field.value is :number(stated) {
+    if Ratio.from_float(stated, :half_even) is some(ratio) and 0 < ratio <= 1 { return ratio }
+    fail place.inside(field).refusal(:bad_power_factor(stated))
+  }
+
+  fail place.inside(watts).refusal(:no_power_factor)
+}
+
+fn Place.inside(self, field: Field) -> Place { Place { ..self, field: field.name } }
+
+fn Place.refusal(self, reason: Reason) -> Refusal { Refusal { place: self, reason } }
