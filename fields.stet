@@ -21,6 +21,23 @@ pub trait Rated reads {
   internal value(self) -> Value uses nothing
 }
 
+// Numbers and text meet Rated too, but only so that they can be fields.
+const kind_of_device<R: Rated>: Kind = only_a_record(R.kind)
+
+fn only_a_record(kind: Kind) -> Kind fails Refused {
+  if kind != :record {
+    fail Refused { message: "A device has to be a record, not {kind.description}." }
+  }
+
+  kind
+}
+
+pub fn record_of<R: Rated>(device: R) -> Record {
+  _ = kind_of_device<R>
+  :record(record) = device.value() else panic("its kind says that it's a record")
+  record
+}
+
 every record of Rated is Rated {
   kind = :record
 
@@ -102,7 +119,7 @@ Str is Rated {
 }
 
 Optional<T: Rated> is Rated {
-  kind = T.kind
+  kind = if T.kind == :record { :records } else { T.kind }
   fn value(self) -> Value {
     if self is some(inner) { inner.value() } else { :absent }
   }

@@ -1,3 +1,70 @@
 // Spreads equipment across a three-phase supply, so that no phase trips.
+//
+//     data Heater { label: Text, power: Int }
+//     Heater is phases.Rated { label as :name, power as :watts_at(1) }
+//
+//     var inventory = phases.Inventory(230)
+//     inventory.add([Heater { label: "Green room", power: 2000 }])
+//     plan = inventory.plan([16, 16, 16])
 
 pub module
+
+import ./fields
+import ./plans
+import ./reading
+import ./search
+import ./tags
+import ./units
+
+pub type Ratio = units.Ratio
+
+pub type PowerFactor = units.PowerFactor
+
+pub trait Rated = fields.Rated
+pub type Tag = tags.Tag
+
+pub type Amperes = units.Amperes
+pub type Current = units.Current
+pub type Volts = units.Volts
+pub type Voltage = units.Voltage
+
+pub type Device = plans.Device
+pub type Phase = plans.Phase
+pub type Plan = plans.Plan
+pub type Ratings = plans.Ratings
+
+pub type Place = reading.Place
+pub type Reason = reading.Reason
+pub type Refusal = reading.Refusal
+
+pub const default_effort = search.default_effort
+
+// The devices to be supplied, which can come from any number of record types.
+pub type Inventory { pub readonly voltage: Voltage, pub readonly devices: List<Device> }
+
+// The voltage is from one phase to neutral, such as 230 on a 400 V supply.
+pub fn Inventory.new(voltage: Voltage) -> Inventory { Inventory { voltage, devices: [] } }
+
+// Adds a device for each record. If one is refused, then none is added.
+pub fn Inventory.add<R: Rated>(edit self, records: [R]) fails Refusal {
+  var added = List<Device>()
+  for index, each in records {
+    record = fields.record_of(each)
+    place = reading.place_of(record, index)
+    current = reading.current_of(record, place, @voltage)
+    added.push(Device { id: @devices.size + index, name: place.name else "{place}", current })
+  }
+
+  @devices.append(added)
+}
+
+// Places as much of the load as it can under the ratings of L1, L2 and L3, as evenly as it can.
+// `effort` is roughly how many steps it may spend on looking for a better plan.
+pub fn Inventory.plan(self, ratings: Ratings, effort: Size = default_effort) -> Plan {
+  claim result.lists_each_once(@devices)
+  claim result.trips_no_breaker(ratings)
+  claim result.leaves_out_none_that_fits(ratings)
+
+  proposal = search.propose(@devices, ratings, effort)
+  Plan { ..plans.assemble(@devices, ratings, proposal.choices), is_best: proposal.is_best }
+}

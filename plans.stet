@@ -19,8 +19,9 @@ pub type Phase {
   claim @current.units == @devices.sum(device => device.current.units)
   claim @current <= @rating
 
-// Each list of devices is in the inventory's order.
-pub data Plan { phases: [Phase; 3], unplaced: List<Device> }
+// Each list of devices is in the inventory's order. `is_best` says that the search ruled out every
+// better plan, and is false if it ran out of effort first.
+pub data Plan { phases: [Phase; 3], unplaced: List<Device>, is_best: Bool = false }
 
 fn Phase.has_room_for(self, device: Device) -> Bool { device.current <= @rating - @current }
 

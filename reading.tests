@@ -1,7 +1,7 @@
-import ./fields { Rated }
+import ./fields { Rated, record_of }
 
 fn current_at_230(device: any Rated) -> Current {
-  :record(record) = device.value() else panic("it's a record")
+  record = record_of(device)
   current_of(record, place_of(record, 4), 230)
 }
 

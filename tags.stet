@@ -15,6 +15,7 @@ pub table Kind | description: Str {
   number       | "a number"
   text         | "text"
   record       | "a record"
+  records      | "a list or an optional of records"
 }
 
 // A field as its type declares it.
