@@ -2,7 +2,7 @@
 import type_parts { Optional, Refused }
 import ./tags { Column, Kind, Tag, checked_tags }
 
-pub type Value = absent | number(F64) | text(Text) | record(Record)
+pub type Value = absent | number(F64) | text(Text) | record(Record) | list(List<Value>)
 pub data Record { type_name: Text, fields: List<Field> }
 pub data Field { name: Text, tag: Tag, value: Value }
 
@@ -15,7 +15,7 @@ pub fn Record.tagged(self, tag: Tag) -> read Field? {
 pub trait Rated reads {
   note Tag
 
-  else "A tagged field holds a number or text. Skip any other field."
+  else "A tagged field holds a number, text, a record or a List of records. Skip any other field."
 
   internal const kind: Kind
   internal value(self) -> Value uses nothing
@@ -123,4 +123,9 @@ Optional<T: Rated> is Rated {
   fn value(self) -> Value {
     if self is some(inner) { inner.value() } else { :absent }
   }
+}
+
+List<T: Rated> is Rated {
+  kind = if T.kind == :record { :records } else { :list }
+  fn value(self) -> Value { :list(@map(item => item.value())) }
 }

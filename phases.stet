@@ -16,10 +16,6 @@ import ./search
 import ./tags
 import ./units
 
-pub type Ratio = units.Ratio
-
-pub type PowerFactor = units.PowerFactor
-
 pub trait Rated = fields.Rated
 pub type Tag = tags.Tag
 
@@ -27,6 +23,8 @@ pub type Amperes = units.Amperes
 pub type Current = units.Current
 pub type Volts = units.Volts
 pub type Voltage = units.Voltage
+pub type Ratio = units.Ratio
+pub type PowerFactor = units.PowerFactor
 
 pub type Device = plans.Device
 pub type Phase = plans.Phase

@@ -1,11 +1,12 @@
 // Works out a record's current from its tagged fields, or says which field it can't use and why.
-import ./fields { Field, Record }
+import ./fields { Field, Record, Value }
 import ./units { Amperes, Current, Demand, Power, PowerFactor, Ratio, Voltage }
 
 pub type Reason = no_power_factor | bad_power_factor(F64) | bad_rating(F64) | no_rating | too_large
 
 // `index` is the record's position in the list that was being added, and `name` is its name if it
-// has one. `field` is empty if the fault is in the record as a whole.
+// has one. `field` is a path, such as `motors[1].power`, and is empty if the fault is in the record
+// as a whole.
 pub data Place { record: Text, index: Size, name: Text?, field: Text = "" }
 
 pub data Refusal { place: Place, reason: Reason }
@@ -36,12 +37,16 @@ pub fn place_of(record: Record, index: Size) -> Place {
   Place { record: record.type_name, index, name }
 }
 
-// Adds up all of the record's ratings.
+// Adds up all of the record's ratings, and those of its parts.
 pub fn current_of(record: Record, place: Place, voltage: Voltage) -> Current fails Refusal {
   var currents = List<Current>()
   for field in record.fields {
-    :number(amount) = field.value else continue
     at = place.inside(field)
+    :number(amount) = field.value else {
+      currents.append(currents_of_parts(field.value, at, voltage))
+      continue
+    }
+
     converted: Current? = match field.tag {
       :amperes => Current(rating<Amperes>(amount, at))
       :volt_amperes => units.current_of_volt_amperes(rating<Power>(amount, at), voltage)
@@ -51,7 +56,7 @@ pub fn current_of(record: Record, place: Place, voltage: Voltage) -> Current fai
         power_factor_for(field, record, place),
       )
       :watts_at(factor) => units.current_of_watts(rating<Power>(amount, at), voltage, factor)
-      :power_factor | :name => continue
+      :power_factor | :name | :parts => continue
     }
 
     currents.push(converted else fail at.refusal(:too_large))
@@ -68,6 +73,19 @@ pub fn current_of(record: Record, place: Place, voltage: Voltage) -> Current fai
   total
 }
 
+fn currents_of_parts(value: Value, place: Place, voltage: Voltage) -> List<Current> fails Refusal {
+  var currents = List<Current>()
+  match value {
+    :record(inner) => currents.push(current_of(inner, place, voltage))
+    :list(items) => for index, item in items {
+      currents.append(currents_of_parts(item, place.item(index), voltage))
+    }
+    :absent | :number(_) | :text(_) => {}
+  }
+
+  currents
+}
+
 fn rating<D: Decimal>(amount: F64, place: Place) -> D fails Refusal {
   if not amount.is_finite() or amount < 0.0 { fail place.refusal(:bad_rating(amount)) }
   D.from_float(amount, :half_even) else fail place.refusal(:too_large)
@@ -82,6 +100,10 @@ fn power_factor_for(watts: Field, record: Record, place: Place) -> PowerFactor f
   fail place.inside(watts).refusal(:no_power_factor)
 }
 
-fn Place.inside(self, field: Field) -> Place { Place { ..self, field: field.name } }
+fn Place.inside(self, field: Field) -> Place {
+  Place { ..self, field: if @field.is_empty() { field.name } else { "{@field}.{field.name}" } }
+}
+
+fn Place.item(self, index: Size) -> Place { Place { ..self, field: "{@field}[{index}]" } }
 
 fn Place.refusal(self, reason: Reason) -> Refusal { Refusal { place: self, reason } }

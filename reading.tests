@@ -100,3 +100,37 @@ test "no everyday record is refused" (watts: u16, percent: Percent, va: u16, amp
   plate = Plate { watts: F64(watts), pf: F64(percent) / 100.0, va: F64(va), amps: F64(amps) }
   expect current_at_230(plate) succeeds
 }
+
+data Rig { label: Text, power: F64?, pf: F64?, control: Plate?, motors: List<Plate> }
+
+Rig is Rated {
+  label as :name, power as :watts, pf as :power_factor, control as :parts, motors as :parts
+}
+
+fn rig_with(take motors: List<Plate>) -> Rig {
+  Rig { label: "revolve", power: 115.0, pf: 0.5, control: Plate { va: 460.0 }, motors }
+}
+
+test "a device's parts add to its current, each at its own power factor" {
+  expect current_at_230(rig_with([Plate { watts: 736.0, pf: 0.8 }, Plate { amps: 8.0 }])) == 15
+}
+
+test "a part doesn't borrow its device's power factor" {
+  expect refusal_of(rig_with([Plate { amps: 8.0 }, Plate { watts: 736.0 }]))
+    == "Rig[4].motors[1].watts (revolve): a rating in watts needs a power factor"
+}
+
+test "a part with no rating is refused, and so is a device with no parts and no rating" {
+  expect refusal_of(rig_with([Plate {}]))
+    == "Rig[4].motors[0] (revolve): none of its ratings is given"
+  expect refusal_of(Rig { ..rig_with([]), power: none, control: none })
+    == "Rig[4] (revolve): none of its ratings is given"
+}
+
+data Rack { fan: F64, racks: List<Rack> = [] }
+Rack is Rated { fan as :amperes, racks as :parts }
+
+test "a type can have parts of its own type" {
+  shelf = Rack { fan: 0.25 }
+  expect current_at_230(Rack { fan: 1.0, racks: [shelf, Rack { fan: 2.0, racks: [shelf] }] }) == 3.5
+}

@@ -7,6 +7,7 @@ pub type Tag =
   | volt_amperes
   | watts  // These are at the power factor in the same record's :power_factor field.
   | watts_at(PowerFactor)
+  | parts  // A record, or a list of them, with tags and a power factor of its own.
   | power_factor
   | name
 
@@ -16,19 +17,22 @@ pub table Kind | description: Str {
   text         | "text"
   record       | "a record"
   records      | "a list or an optional of records"
+  list         | "a list of values that aren't records"
 }
 
 // A field as its type declares it.
 pub data Column { name: Text, tag: Tag?, kind: Kind, place: Place? = none }
 
-table kind_for(tag: Tag) -> Kind {
-  :amperes or :volt_amperes or :watts or :watts_at(_) or :power_factor => :number
-  :name => :text
+table suits(tag: Tag, kind: Kind) -> Bool {
+  :amperes or :volt_amperes or :watts or :watts_at(_) or :power_factor | :number => true
+  :name  | :text               => true
+  :parts | :record or :records => true
+  _      | _                   => false
 }
 
 table is_load(tag: Tag) -> Bool {
-  :amperes or :volt_amperes or :watts or :watts_at(_) => true
-  :power_factor or :name                              => false
+  :amperes or :volt_amperes or :watts or :watts_at(_) or :parts => true
+  :power_factor or :name                                        => false
 }
 
 // Returns each column's tag. It fails, at every field that's at fault, unless records of this type
@@ -62,8 +66,8 @@ pub fn checked_tags(record: Str, columns: [Column]) -> List<Tag> fails Refused {
 fn fault(column: Column, columns: [Column]) -> Text? {
   tag = column.tag else return "has no unit tag. Tag it, or skip it if it isn't a load"
 
-  if column.kind != kind_for(tag) {
-    return "holds {column.kind.description}, but its tag is for {kind_for(tag).description}"
+  if not suits(tag, column.kind) {
+    return "holds {column.kind.description}, which doesn't suit its tag"
   }
 
   if tag == :watts and not columns.any(other => other.tag == :power_factor) {

@@ -39,12 +39,18 @@ test "a record can't have two power factors" {
 test "a tag has to suit its field's type" {
   expect refusals([Column { name: "motor", tag: :amperes, kind: :text }, number("serial", :name)])
     == [
-      "Fan.motor holds text, but its tag is for a number.",
-      "Fan.serial holds a number, but its tag is for text.",
+      "Fan.motor holds text, which doesn't suit its tag.",
+      "Fan.serial holds a number, which doesn't suit its tag.",
     ]
 }
 
 test "a type with no load is refused" {
   expect refusals([number("pf", :power_factor)]) == ["Fan has no field that's tagged as a load."]
   expect refusals([]) == ["Fan has no field that's tagged as a load."]
+}
+
+test "only records can be parts, and parts count as a load" {
+  expect refusals([Column { name: "motors", tag: :parts, kind: each(:record, :records) }]) == []
+  expect refusals([Column { name: "motors", tag: each(:parts, :amperes), kind: :list }])
+    == ["Fan.motors holds a list of values that aren't records, which doesn't suit its tag."]
 }
