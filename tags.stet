@@ -35,8 +35,8 @@ table is_load(tag: Tag) -> Bool {
   :power_factor or :name                                        => false
 }
 
-// Returns each column's tag. It fails, at every field that's at fault, unless records of this type
-// can be read without a guess.
+// Returns each column's tag. It fails, at the first field that's at fault, unless records of this
+// type can be read without a guess.
 pub fn checked_tags(record: Str, columns: [Column]) -> List<Tag> fails Refused {
   claim if succeeds {
     every column in columns { column.tag is not none }
@@ -46,14 +46,11 @@ pub fn checked_tags(record: Str, columns: [Column]) -> List<Tag> fails Refused {
     columns.any(column => column.tag == :power_factor)
   }
 
-  var refusals = List<Refused>()
   for column in columns {
     if fault(column, columns) is some(why) {
-      refusals.push(Refused { message: "{record}.{column.name} {why}.", at: column.place })
+      fail Refused { message: "{record}.{column.name} {why}.", at: column.place }
     }
   }
-
-  if refusals.first() is some(first) { fail Refused { ..first, others: refusals[1..] } }
 
   tags = columns.filter_map(column => column.tag)
   if not tags.any(is_load) {

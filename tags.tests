@@ -1,11 +1,8 @@
 fn number(name: Str, tag: Tag?) -> Column { Column { name, tag, kind: :number } }
 
-fn refusals(columns: [Column]) -> List<Text> {
-  _ = checked_tags("Fan", columns) catch refused {
-    return [refused.message].list() + refused.others.map(other => other.message)
-  }
-
-  []
+fn refusal(columns: [Column]) -> Text? {
+  _ = checked_tags("Fan", columns) catch refused { return refused.message }
+  none
 }
 
 test "fields that are all tagged give their tags in order" {
@@ -14,43 +11,38 @@ test "fields that are all tagged give their tags in order" {
   expect tags == [:name, :watts, :power_factor]
 }
 
-test "each field without a tag is refused by name" {
-  expect refusals([number("motor", none), number("lamp", :amperes), number("heat", none)]) == [
-    "Fan.motor has no unit tag. Tag it, or skip it if it isn't a load.",
-    "Fan.heat has no unit tag. Tag it, or skip it if it isn't a load.",
-  ]
+test "the first field without a tag is refused by name" {
+  expect refusal([number("lamp", :amperes), number("heat", none)])
+    == "Fan.heat has no unit tag. Tag it, or skip it if it isn't a load."
+  expect refusal([number("motor", none), number("lamp", :amperes), number("heat", none)])
+    == "Fan.motor has no unit tag. Tag it, or skip it if it isn't a load."
 }
 
 test "watts need a power factor, which another field's fixed one doesn't give them" {
-  expect refusals([number("heat", :watts_at(1))]) == []
-  expect refusals([number("heat", :watts_at(1)), number("motor", :watts)]) == [
-    "Fan.motor is in watts but has no power factor. Tag a field :power_factor, or use :watts_at.",
-  ]
+  expect refusal([number("heat", :watts_at(1))]) is none
+  expect refusal([number("heat", :watts_at(1)), number("motor", :watts)])
+    == "Fan.motor is in watts but has no power factor. Tag a field :power_factor, or use :watts_at."
 }
 
 test "a record can't have two power factors" {
   columns = [number("motor", :watts), number("low", :power_factor), number("high", :power_factor)]
-  expect refusals(columns) == [
-    "Fan.low shares a tag that only one field can have.",
-    "Fan.high shares a tag that only one field can have.",
-  ]
+  expect refusal(columns) == "Fan.low shares a tag that only one field can have."
 }
 
 test "a tag has to suit its field's type" {
-  expect refusals([Column { name: "motor", tag: :amperes, kind: :text }, number("serial", :name)])
-    == [
-      "Fan.motor holds text, which doesn't suit its tag.",
-      "Fan.serial holds a number, which doesn't suit its tag.",
-    ]
+  expect refusal([Column { name: "motor", tag: :amperes, kind: :text }])
+    == "Fan.motor holds text, which doesn't suit its tag."
+  expect refusal([number("serial", :name)])
+    == "Fan.serial holds a number, which doesn't suit its tag."
 }
 
 test "a type with no load is refused" {
-  expect refusals([number("pf", :power_factor)]) == ["Fan has no field that's tagged as a load."]
-  expect refusals([]) == ["Fan has no field that's tagged as a load."]
+  expect refusal([number("pf", :power_factor)]) == "Fan has no field that's tagged as a load."
+  expect refusal([]) == "Fan has no field that's tagged as a load."
 }
 
 test "only records can be parts, and parts count as a load" {
-  expect refusals([Column { name: "motors", tag: :parts, kind: each(:record, :records) }]) == []
-  expect refusals([Column { name: "motors", tag: each(:parts, :amperes), kind: :list }])
-    == ["Fan.motors holds a list of values that aren't records, which doesn't suit its tag."]
+  expect refusal([Column { name: "motors", tag: :parts, kind: each(:record, :records) }]) is none
+  expect refusal([Column { name: "motors", tag: each(:parts, :amperes), kind: :list }])
+    == "Fan.motors holds a list of values that aren't records, which doesn't suit its tag."
 }

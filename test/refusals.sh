@@ -1,0 +1,57 @@
+#!/bin/sh
+# A record type that would need a guess has to stop its caller's build, at the field that's at fault.
+set -e
+
+mkdir -p tmp/refusals
+trap 'rm -rf tmp/refusals' EXIT
+program=tmp/refusals/caller.stet
+output=tmp/refusals/output
+
+# Builds a caller that adds $2 to an inventory. The declarations in $1 start at line 2.
+build() {
+  cat > $program <<END
+import phases
+$1
+fn main() {
+  var inventory = phases.Inventory(230)
+  inventory.add($2)
+}
+END
+  stet build $program --dev -o tmp/refusals/caller > $output 2>&1
+}
+
+# Expects that build to fail, and to print $3.
+refused() {
+  if build "$1" "$2"; then echo "This was accepted: $1"; exit 1; fi
+  grep -qF "$3" $output || { echo "Expected: $3"; cat $output; exit 1; }
+}
+
+fan='data Fan { motor: F64, lamp: F64 }'
+fans='List<Fan>()'
+
+build "$fan
+Fan is phases.Rated { motor as :amperes; skip lamp }" "$fans" || { cat $output; exit 1; }
+
+refused "$fan
+Fan is phases.Rated { motor as :amperes }" "$fans" \
+  'caller.stet:2:24: error: refused: Fan.lamp has no unit tag'
+
+refused "$fan" "$fans" 'caller.stet:2:12: error: refused: Fan.motor has no unit tag'
+
+refused "$fan
+Fan is phases.Rated { motor as :amperes, lamp as :watts }" "$fans" \
+  'caller.stet:2:24: error: refused: Fan.lamp is in watts but has no power factor'
+
+refused "$fan
+Fan is phases.Rated { motor as :amperes, lamp as :watts_at(1.5) }" "$fans" \
+  'caller.stet:3:60: error: literal-range'
+
+refused "$fan
+data Rig { fans: List<Fan> }
+Rig is phases.Rated { fans as :parts }" 'List<Rig>()' \
+  'caller.stet:2:12: error: refused: This is about `Fan`, inside `Rig`. Fan.motor has no unit tag'
+
+refused 'data Fan { motor: F64, is_hired: Bool }
+Fan is phases.Rated { motor as :amperes }' "$fans" 'the part `is_hired` is a `Bool`'
+
+refused '' '[2000.0]' 'A device has to be a record, not a number'
