@@ -137,3 +137,10 @@ test "no search is worse than largest first, and its choices are all followed" (
     }
   }
 }
+
+test "the default effort finds the best plan for 15 devices, roomy or tight" {
+  var rng = random.new(each(0..20))
+  currents = List.filled_by(15, _ => Current(Amperes.units(rng.between(1, 13_000_000_000))))
+  rating: Current = each(16, 32, 63)
+  expect propose(devices_of(currents), [rating; 3]).is_best
+}
