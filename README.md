@@ -94,10 +94,10 @@ For every plan that's returned:
 - Each phase's current is exactly the sum of its devices' currents, and isn't over the rating that you gave.
 - No unplaced device would fit in the room that any phase has left.
 
-The formulas for watts and volt-amperes are proved to give the exact current, rounded down to the
-nanoampere, and a lower power factor never gives a lower current.
+Planning never loops forever. The formulas for watts and volt-amperes give the exact current, rounded
+down to the nanoampere, and a lower power factor never gives a lower current.
 
 These are only tested:
 - Reading your records: finding the fields, choosing each one's formula and power factor, adding them up, and every refusal.
 - How even a plan is, how much it places, and `is_best`. Plans for up to 7 devices are compared with trying every arrangement.
-- That the search ends without a panic, for up to a million devices. Its indexes and sums are checked at run time.
+- That planning doesn't panic, for up to a million devices. The search's indexes and sums are checked at run time.

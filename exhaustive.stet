@@ -15,6 +15,8 @@ data Branch { depth: Size, choice: PhaseIndex?, tally: Tally }
 
 // Looks for the best layout that beats a score, and gives up after about `max_steps` steps.
 pub fn Puzzle.solve(self, to_beat: Score, max_steps: Int) -> Outcome {
+  claim result.steps > 0
+
   var remaining = List.filled(@loads.size + 1, 0.0)
   for at, load in reverse @loads { remaining[at] = remaining[at + 1] + load }
 

@@ -62,6 +62,7 @@ pub fn Inventory.plan(self, ratings: Ratings, effort: Size = default_effort) -> 
   claim result.lists_each_once(@devices)
   claim result.trips_no_breaker(ratings)
   claim result.leaves_out_none_that_fits(ratings)
+  claim terminates
 
   proposal = search.propose(@devices, ratings, effort)
   Plan { ..plans.assemble(@devices, ratings, proposal.choices), is_best: proposal.is_best }

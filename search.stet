@@ -46,6 +46,8 @@ fn Search.consider(edit self, take layout: Layout) {
 fn Search.settle_largest(edit self, max_steps: Int) {
   var count = 0, steps = 0
   while not @is_best and steps < max_steps {
+    decreases max_steps - steps
+
     count = min(count + 1 + count / 2, @loads.size)
     puzzle = Puzzle { loads: @loads[..count], start: Tally {}, ratings: @ratings }
     is_whole = count == @loads.size
@@ -63,6 +65,8 @@ fn Search.settle_largest(edit self, max_steps: Int) {
 fn Search.rework_groups(edit self, max_steps: Int) {
   var rng = random.new(0), steps = 0
   while not @is_best and steps < max_steps {
+    decreases max_steps - steps
+
     var group = List.filled_by(min(group_size, @loads.size), _ => rng.below(@loads.size))
     group.sort()
     group.dedup()
