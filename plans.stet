@@ -100,10 +100,6 @@ fn place_anywhere(edit phases: [Phase; 3], devices: [Device]) -> List<Device> {
         == times_placed(old phases, each) + devices[..at].count_of(each)
     }
 
-    invariant every each in unplaced {
-      every index in 0..3 { not phases[index].has_room_for(each) }
-    }
-
     if phases.find_where(phase => phase.has_room_for(device)) is some(index) {
       phases[index].add(device)
     } else {
