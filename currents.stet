@@ -1,5 +1,4 @@
 // The currents on all three phases, as one value that the search can add and subtract.
-import arrays
 import ./plans { PhaseIndex, Ratings }
 import ./units { Current }
 
@@ -13,7 +12,8 @@ pub const exact_limit = 9_007_199_254_740_992.0
 pub fn nanoamperes(current: Current) -> F64 { F64(current.units) }
 
 pub fn Currents.of(ratings: Ratings) -> Currents {
-  Currents { phases: arrays.map(ratings, nanoamperes) }
+  [l1, l2, l3] = ratings
+  Currents { phases: [nanoamperes(l1), nanoamperes(l2), nanoamperes(l3)] }
 }
 
 // A load on one phase, with nothing on the other two.

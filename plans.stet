@@ -1,6 +1,5 @@
 // What a plan is, and the only code that can make one. It takes a proposal from elsewhere and
 // trusts none of it, so a plan's rules hold whatever the search does.
-import arrays
 import ./units { Current }
 
 // `id` is the device's position in the inventory, from 0.
@@ -41,7 +40,8 @@ pub fn assemble(devices: [Device], ratings: Ratings, proposal: [PhaseIndex?]) ->
 
   claim result.keeps_the_rules(devices, ratings)
 
-  var phases = arrays.map(ratings, rating => Phase { rating })
+  [l1, l2, l3] = ratings
+  var phases = [Phase { rating: l1 }, Phase { rating: l2 }, Phase { rating: l3 }]
   waiting = place_as_proposed(edit phases, devices, proposal)
   unplaced = place_anywhere(edit phases, waiting)
   phases[0].sort()

@@ -1,5 +1,4 @@
 // These use the package as another program would.
-import arrays
 import phases { Amperes, Current, Device, Inventory, Place, Refusal, Voltage, Volts }
 import ./workshop { Welder }
 
@@ -70,7 +69,8 @@ test "a voltage and a rating can come from outside" {
 test "every plan keeps the rules" (powers: List<u16>, amperes: [u8; 3], effort: u16) {
   var inventory = Inventory(230)
   inventory.add(powers.map(power => Lamp { power }))
-  plan = inventory.plan(arrays.map(amperes, rating => Current(Amperes(rating))), effort)
+  [l1, l2, l3] = amperes
+  plan = inventory.plan([Amperes(l1), Amperes(l2), Amperes(l3)], effort)
 
   listed = plan.phases.flat_map(phase => phase.devices) + plan.unplaced
   expect listed.map(device => device.id).sorted() == List.filled_by(powers.size, id => id)
