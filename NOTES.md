@@ -19,7 +19,8 @@
 6. A field with no tag, or watts with no power factor, is refused and I'm told where. Nothing is guessed.
 
 ## Other rules
-- Ratings and power factors are read to nine decimal places. A power factor that then comes to 0 is refused.
+- Ratings and power factors are read to nine decimal places: to the nearest, with a tie going to the
+  even digit. A float goes by the digits that it prints as. A power factor that then comes to 0 is refused.
 - A rating or a device's current over about 9.2 billion can't be held, and is refused as too large.
 - A power factor is only checked where a rating in watts uses it.
 - Each list of devices in a plan is in the order that they were added.

@@ -1,8 +1,9 @@
 // Takes any caller's record apart into plain values, each with the tag that its field was given.
 import type_parts { Optional, Refused }
+import ./amounts { Amount }
 import ./tags { Column, Kind, Tag, checked_tags }
 
-pub type Value = absent | number(F64) | text(Text) | record(Record) | list(List<Value>)
+pub type Value = absent | number(Amount) | text(Text) | record(Record) | list(List<Value>)
 pub data Record { type_name: Text, fields: List<Field> }
 pub data Field { name: Text, tag: Tag, value: Value }
 
@@ -91,21 +92,22 @@ Int is PlainNumber
 i128 is PlainNumber
 F64 is PlainNumber
 
+// A float holds every integer that's small enough to be a rating.
 every PlainNumber is Rated {
   kind = :number
-  fn value(self) -> Value { :number(F64(self)) }
+  fn value(self) -> Value { :number(Amount.of_float(F64(self))) }
 }
 
 every Decimal is Rated {
   kind = :number
-  fn value(self) -> Value { :number(F64(self)) }
+  fn value(self) -> Value { :number(Amount.of_decimal(self)) }
 }
 
 // It goes by its printed digits, since widening would turn 1.6 into 1.600000024. An infinity or a
 // NaN has no digits.
 F32 is Rated {
   kind = :number
-  fn value(self) -> Value { :number("{self}".to_float() else F64(self)) }
+  fn value(self) -> Value { :number(Amount.of_float("{self}".to_float() else F64(self))) }
 }
 
 Text is Rated {

@@ -1,4 +1,5 @@
 // Works out a record's current from its tagged fields, or says which field it can't use and why.
+import ./amounts { Amount }
 import ./fields { Field, Record, Value }
 import ./units { Amperes, Current, Demand, Power, PowerFactor, Ratio, Voltage }
 
@@ -86,15 +87,18 @@ fn currents_of_parts(value: Value, place: Place, voltage: Voltage) -> List<Curre
   currents
 }
 
-fn rating<D: Decimal>(amount: F64, place: Place) -> D fails Refusal {
-  if not amount.is_finite() or amount < 0.0 { fail place.refusal(:bad_rating(amount)) }
-  D.from_float(amount, :half_even) else fail place.refusal(:too_large)
+fn rating<D: Decimal>(amount: Amount, place: Place) -> D fails Refusal {
+  given = amount.given
+  if not given.is_finite() or given < 0.0 { fail place.refusal(:bad_rating(given)) }
+
+  rounded = amount.rounded else fail place.refusal(:too_large)
+  D.units(rounded.units)
 }
 
 fn power_factor_for(watts: Field, record: Record, place: Place) -> PowerFactor fails Refusal {
   if record.tagged(:power_factor) is some(field) and field.value is :number(stated) {
-    if Ratio.from_float(stated, :half_even) is some(ratio) and 0 < ratio <= 1 { return ratio }
-    fail place.inside(field).refusal(:bad_power_factor(stated))
+    if stated.rounded is some(ratio) and 0 < ratio <= 1 { return Ratio.units(ratio.units) }
+    fail place.inside(field).refusal(:bad_power_factor(stated.given))
   }
 
   fail place.inside(watts).refusal(:no_power_factor)
