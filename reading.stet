@@ -1,5 +1,6 @@
 // Works out a record's current from its tagged fields, or says which field it can't use and why.
 import ./amounts { Amount }
+import ./draws
 import ./fields { Field, Record, Value }
 import ./units { Amperes, Current, Demand, Power, PowerFactor, Ratio, Voltage }
 
@@ -40,8 +41,29 @@ pub fn place_of(record: Record, index: Size) -> Place {
 
 // Adds up all of the record's ratings, and those of its parts.
 pub fn current_of(record: Record, place: Place, voltage: Voltage) -> Current fails Refusal {
+  claim succeeds == draws.is_acceptable(record, voltage)
+  claim if succeeds { result.units == draws.drawn_by(record, voltage) }
+  claim if fails refusal { refusal.place.is_in_same_record(place) }
+
+  // No power factor is ever guessed, and no device looks lighter than one of its own ratings.
+  claim if draws.has_bare_watts(:record(record)) { fails }
+  claim if succeeds {
+    every field in record.fields { draws.can_supply(result.units, field, voltage) }
+  }
+
+  spec stated = draws.stated_power_factor(record)
+
   var currents = List<Current>()
-  for field in record.fields {
+  for done, field in record.fields {
+    invariant nanoamperes(currents)
+      == record.fields[..done].sum(each => draws.drawn_by_field(each, stated, voltage))
+    invariant every i in 0..done { draws.is_sound(record.fields[i], stated) }
+    invariant currents.is_empty()
+      == not record.fields[..done].any(each => draws.gives_a_rating(each))
+
+    // No field draws less than nothing, so one that's too large makes the whole record so.
+    prove draws.drawn_by_field(field, stated, voltage) <= draws.drawn_by(record, voltage)
+
     at = place.inside(field)
     :number(amount) = field.value else {
       currents.append(currents_of_parts(field.value, at, voltage))
@@ -67,7 +89,9 @@ pub fn current_of(record: Record, place: Place, voltage: Voltage) -> Current fai
   if currents.is_empty() { fail place.refusal(:no_rating) }
 
   var total: Amperes = 0
-  for current in currents {
+  for done, current in currents {
+    invariant total.units == nanoamperes(currents[..done])
+
     total = total.checked_add(current) else fail place.refusal(:too_large)
   }
 
@@ -75,10 +99,27 @@ pub fn current_of(record: Record, place: Place, voltage: Voltage) -> Current fai
 }
 
 fn currents_of_parts(value: Value, place: Place, voltage: Voltage) -> List<Current> fails Refusal {
+  claim if succeeds {
+    draws.parts_need_no_guess(value)
+      and nanoamperes(result) == draws.drawn_by_parts(value, voltage)
+      and result.is_empty() == not draws.has_a_part(value)
+  }
+
+  claim if fails {
+    not draws.parts_need_no_guess(value) or draws.drawn_by_parts(value, voltage) > Int.max_value()
+  }
+
+  claim if fails refusal { refusal.place.is_in_same_record(place) }
+
   var currents = List<Current>()
   match value {
     :record(inner) => currents.push(current_of(inner, place, voltage))
     :list(items) => for index, item in items {
+      invariant nanoamperes(currents)
+        == items[..index].sum(each => draws.drawn_by_parts(each, voltage))
+      invariant every i in 0..index { draws.parts_need_no_guess(items[i]) }
+      invariant currents.is_empty() == not items[..index].any(each => draws.has_a_part(each))
+
       currents.append(currents_of_parts(item, place.item(index), voltage))
     }
     :absent | :number(_) | :text(_) => {}
@@ -86,6 +127,8 @@ fn currents_of_parts(value: Value, place: Place, voltage: Voltage) -> List<Curre
 
   currents
 }
+
+spec fn nanoamperes(currents: [Current]) -> Int { currents.sum(current => current.units) }
 
 fn rating<D: Decimal>(amount: Amount, place: Place) -> D fails Refusal {
   given = amount.given
@@ -102,6 +145,10 @@ fn power_factor_for(watts: Field, record: Record, place: Place) -> PowerFactor f
   }
 
   fail place.inside(watts).refusal(:no_power_factor)
+}
+
+pub spec fn Place.is_in_same_record(self, other: Place) -> Bool {
+  @record == other.record and @index == other.index and @name == other.name
 }
 
 fn Place.inside(self, field: Field) -> Place {
