@@ -9,6 +9,7 @@
 
 pub module
 
+import ./draws
 import ./fields
 import ./plans
 import ./reading
@@ -39,14 +40,51 @@ pub const default_effort = search.default_effort
 
 // The devices to be supplied, which can come from any number of record types.
 pub type Inventory { pub readonly voltage: Voltage, pub readonly devices: List<Device> }
+  // No two devices share an id.
+  claim every at, device in @devices { device.id == at }
 
 // The voltage is from one phase to neutral, such as 230 on a 400 V supply.
-pub fn Inventory.new(voltage: Voltage) -> Inventory { Inventory { voltage, devices: [] } }
+pub fn Inventory.new(voltage: Voltage) -> Inventory {
+  claim result.voltage == voltage and result.devices.is_empty()
+
+  Inventory { voltage, devices: [] }
+}
 
 // Adds a device for each record. If one is refused, then none is added.
 pub fn Inventory.add<R: Rated>(edit self, records: [R]) fails Refusal {
+  spec before = old @devices
+
+  claim @voltage == old @voltage
+
+  // The earlier devices are kept, and after them comes one for each record, in order.
+  claim if succeeds {
+    @devices.size == before.size + records.size and before.is_prefix_of(@devices)
+  }
+
+  claim if succeeds {
+    every index, each in records {
+      stands_for(@devices[before.size + index], fields.record_of(each), @voltage)
+    }
+  }
+
+  // A refusal adds nothing, and points at the first record that's at fault.
+  claim if fails refusal {
+    @devices == before
+      and refusal.place.index < records.size
+      and not draws.is_acceptable(fields.record_of(records[refusal.place.index]), @voltage)
+      and every index in 0..refusal.place.index {
+        draws.is_acceptable(fields.record_of(records[index]), @voltage)
+      }
+  }
+
   var added = List<Device>()
   for index, each in records {
+    invariant added.size == index
+    invariant every done in 0..index {
+      added[done].id == @devices.size + done
+        and stands_for(added[done], fields.record_of(records[done]), @voltage)
+    }
+
     record = fields.record_of(each)
     place = reading.place_of(record, index)
     current = reading.current_of(record, place, @voltage)
@@ -54,6 +92,12 @@ pub fn Inventory.add<R: Rated>(edit self, records: [R]) fails Refusal {
   }
 
   @devices.append(added)
+}
+
+spec fn stands_for(device: Device, record: fields.Record, voltage: Voltage) -> Bool {
+  draws.is_acceptable(record, voltage)
+    and device.current.units == draws.drawn_by(record, voltage)
+    and if record.tagged(:name)?.value is some(:text(name)) { device.name == name }
 }
 
 // Places as much of the load as it can under the ratings of L1, L2 and L3, as evenly as it can.

@@ -39,6 +39,20 @@ test "a refusal gives its place, and adds nothing" {
   expect inventory.devices == before
 }
 
+test "equal records are separate devices, and a refused list uses up no ids" {
+  var inventory = Inventory(230)
+  inventory.add([Lamp { power: 230 }, Lamp { power: 230 }])
+  inventory.add(List<Lamp>())
+  expect inventory.add([Lamp { power: 230 }, Lamp { power: -1 }]) fails Refusal { .. }
+  inventory.add([Lamp { power: 230 }])
+
+  expect inventory.devices == [
+    Device { id: 0, name: "Lamp[0]", current: 1 },
+    Device { id: 1, name: "Lamp[1]", current: 1 },
+    Device { id: 2, name: "Lamp[0]", current: 1 },
+  ]
+}
+
 test "lamps that exactly fill their breakers are placed, and one more isn't" {
   power = each(100, 400, 800)
   var inventory = Inventory(120)
