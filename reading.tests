@@ -78,19 +78,30 @@ test "a number is read to nine decimal places" {
   expect current_at_230(Plate { watts: 1.0, pf: 9.235643715337133e-10 }) == 4_347_826.086_956_521
 }
 
-fn to_nine_places(number: F64?) -> F64 {
-  F64(Amperes.from_float(number else 0.0, :half_even) else panic("the number was accepted"))
+fn to_nine_places(number: F64?) -> F64? { F64(try Amperes.from_float(number else 0.0, :half_even)) }
+
+// Returns none if the plate doesn't say enough, or says something impossible.
+fn textbook_current(plate: Plate) -> F64? {
+  ratings = [plate.watts, plate.va, plate.amps].filter_map(rating => rating)
+  if ratings.is_empty() or not ratings.all(rating => rating >= 0.0) { return none }
+
+  current = (try to_nine_places(plate.amps)) + (try to_nine_places(plate.va)) / 230.0
+  if plate.watts is none { return current }
+
+  pf = try to_nine_places(try plate.pf)
+  if 0.0 < pf <= 1.0 { current + (try to_nine_places(plate.watts)) / (230.0 * pf) } else { none }
 }
 
-test "any record gets the textbook's current, or is refused" (plate: Plate) {
-  current = current_at_230(plate) catch _ { return }
+test "any record gets the textbook's current, or is refused if it has none" (plate: Plate) {
+  current = current_at_230(plate) catch refusal {
+    if textbook_current(plate) is some(expected) {
+      expect refusal.reason == :too_large and expected > 9_223_372_036.85
+    }
 
-  var expected = to_nine_places(plate.amps) + to_nine_places(plate.va) / 230.0
-  if plate.watts is not none {
-    expect plate.pf is not none
-    expected += to_nine_places(plate.watts) / (230.0 * to_nine_places(plate.pf))
+    return
   }
 
+  expected = textbook_current(plate) else panic("it should have been refused")
   expect (F64(current) - expected).abs() <= 1e-8 + expected * 1e-8
 }
 
