@@ -1,0 +1,31 @@
+// These cut the search short, to see that `is_best` stays honest. test/evenness.stet checks how
+// good the plans are at the default effort.
+import random
+import ./models { Batch }
+import ./trials { Trial }
+
+type Small = Int where 0 <= it <= 6
+type Few = List<(Small, Small)> where it.size <= 3
+type Limit = Int where 0 <= it <= 24
+
+test "the two models agree" (few: Few, ratings: (Limit, Limit, Limit)) {
+  batches = few.map(((load, count)) => Batch { load, count })
+  limits: [Int; 3] = [ratings.0, ratings.1, ratings.2]
+  expect models.best_by_batches(batches, limits)
+    == models.best_by_totals(models.loads_of(batches), limits)
+}
+
+test "a plan for 20 to 100 devices is only called the best if it is" (seed: u64) {
+  var rng = random.new(seed)
+  trial = if rng.chance(0.5) { Trial.in_steps(edit rng) } else { Trial.in_batches(edit rng, 2, 40) }
+  for effort in [0, 300, 3000, 20_000] { expect trial.allows(trial.run(effort)) }
+}
+
+test "wherever the search is stopped, it only calls the best plan the best" {
+  loads: List<Int> = [5, 5, 4, 4, 3, 3, 3]
+  ratings = each([9, 9, 9], [8, 8, 8], [12, 9, 4], [20, 20, 20])
+  trial = Trial { loads, ratings, best: models.best_by_totals(loads, ratings) }
+
+  for effort in 0..1000 { expect trial.allows(trial.run(effort)) }
+  expect not trial.run(effort: 0).is_best and trial.run().is_best
+}
