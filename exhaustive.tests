@@ -1,3 +1,5 @@
+import random
+
 const anything = Score { unplaced: 1e9, spread: 0.0 }
 
 fn puzzle_of(loads: [F64], start: Tally = Tally {}) -> Puzzle {
@@ -17,4 +19,45 @@ test "a layout that only ties isn't reported" {
 
 test "a search that runs out of steps says so" {
   expect not puzzle_of([5.0, 4.0, 3.0, 2.0]).solve(anything, 7).is_finished
+}
+
+// The model. It tries all four places for each load.
+fn best_from(tally: Tally, loads: [F64], ratings: Currents) -> Score {
+  load = loads.first() else return tally.score()
+  var best = best_from(tally.plus(load, none), loads[1..], ratings)
+  for index in 0..3 {
+    if tally.totals.phases[index] + load <= ratings.phases[index] {
+      best = min(best, best_from(tally.plus(load, index), loads[1..], ratings))
+    }
+  }
+
+  best
+}
+
+// Only an inventory that's too large to search at once gives a puzzle a start, in which phases can
+// be level and have different ratings, or the other way round.
+test "a puzzle with a start gets the model's score, however narrowly that beats its rival" {
+  var rng = random.new(1)
+  for _ in 0..2000 {
+    loads = List.filled_by(rng.below(7), _ => F64(rng.below(7))).sorted().reversed()
+    var start = Tally { unplaced: F64(rng.below(3)) }, ratings = Currents {}
+    for index in 0..3 {
+      start = start.plus(F64(2 * rng.below(4)), index)
+      ratings += Currents.on(index, F64(6 + 4 * rng.below(3)))
+    }
+
+    puzzle = Puzzle { loads, start, ratings }
+    best = best_from(start, loads, ratings)
+    for rival in [anything, Score { ..best, spread: best.spread + 1.0 }] {
+      outcome = puzzle.solve(rival, 1_000_000)
+      layout = outcome.better else panic("it found nothing")
+      expect outcome.is_finished and layout.tally.score() == best
+
+      var recounted = start
+      for at, load in loads { recounted = recounted.plus(load, layout.choices[at]) }
+      expect recounted == layout.tally
+    }
+
+    expect puzzle.solve(best, 1_000_000).better is none
+  }
 }

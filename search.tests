@@ -120,6 +120,22 @@ test "reworking groups evens out what largest first leaves, and keeps its tally 
   expect recounted == search.best.tally
 }
 
+test "reworking groups on a supply that's too small keeps its tally true" (seed: u64) {
+  var rng = random.new(seed)
+  sizes = List.filled_by(5, _ => F64(rng.between(1, 100)))
+  loads = List.filled_by(60, _ => sizes[rng.below(5)]).sorted().reversed()
+  ratings = Currents { phases: [500.0, 500.0, 333.0] }
+  var search = Search(loads, ratings)
+  first = search.best.tally.score()
+
+  search.rework_groups(10_000)
+  expect search.best.tally.score() <= first and search.best.tally.totals.is_within(ratings)
+
+  var recounted = Tally {}
+  for at, load in loads { recounted = recounted.plus(load, search.best.choices[at]) }
+  expect recounted == search.best.tally
+}
+
 test "no search is worse than largest first, and its choices are all followed" (
   currents: List<Current>,
   ratings: Ratings,
