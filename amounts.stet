@@ -13,5 +13,14 @@ pub fn Amount.of_float(float: F64) -> Amount {
 
 // It mustn't go by way of a float, which has 15 digits to a Decimal's 19.
 pub fn Amount.of_decimal<D: Decimal>(decimal: D) -> Amount {
+  claim if D.places <= 9 {
+    spec exact = decimal.units * 10.power(9 - D.places)
+    if result.rounded is some(rounded) {
+      rounded.units == exact
+    } else {
+      exact > Int.max_value() or exact < Int.min_value()
+    }
+  }
+
   Amount { rounded: NinePlaces.from_decimal(decimal, :half_even), given: F64(decimal) }
 }

@@ -104,7 +104,7 @@ spec fn stands_for(device: Device, record: fields.Record, voltage: Voltage) -> B
 // `effort` is roughly how many steps it may spend on looking for a better plan.
 pub fn Inventory.plan(self, ratings: Ratings, effort: Size = default_effort) -> Plan {
   claim result.lists_each_once(@devices)
-  claim result.trips_no_breaker(ratings)
+  claim result.trips_no_breaker(ratings) and result.reports(ratings)
   claim result.leaves_out_none_that_fits(ratings)
   claim terminates
 

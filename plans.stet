@@ -117,7 +117,10 @@ spec fn times_placed(phases: [Phase; 3], device: Device) -> Int {
 }
 
 pub spec fn Plan.keeps_the_rules(self, devices: [Device], ratings: Ratings) -> Bool {
-  @lists_each_once(devices) and @trips_no_breaker(ratings) and @leaves_out_none_that_fits(ratings)
+  @lists_each_once(devices)
+    and @trips_no_breaker(ratings)
+    and @leaves_out_none_that_fits(ratings)
+    and @reports(ratings)
 }
 
 pub spec fn Plan.lists_each_once(self, devices: [Device]) -> Bool {
@@ -126,6 +129,10 @@ pub spec fn Plan.lists_each_once(self, devices: [Device]) -> Bool {
 
 pub spec fn Plan.trips_no_breaker(self, ratings: Ratings) -> Bool {
   every index in 0..3 { nanoamperes(@phases[index].devices) <= ratings[index].units }
+}
+
+pub spec fn Plan.reports(self, ratings: Ratings) -> Bool {
+  every index in 0..3 { @phases[index].rating == ratings[index] }
 }
 
 pub spec fn Plan.leaves_out_none_that_fits(self, ratings: Ratings) -> Bool {

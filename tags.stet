@@ -39,11 +39,28 @@ table is_load(tag: Tag) -> Bool {
 // type can be read without a guess.
 pub fn checked_tags(record: Str, columns: [Column]) -> List<Tag> fails Refused {
   claim if succeeds {
-    every column in columns { column.tag is not none }
+    result.size == columns.size and every at, column in columns { column.tag == result[at] }
   }
 
   claim if succeeds and columns.any(column => column.tag == :watts) {
     columns.any(column => column.tag == :power_factor)
+  }
+
+  // A load that's tagged on text, say, would never be counted.
+  claim if succeeds {
+    every column in columns { column.holds_what_its_tag_needs() }
+  }
+
+  claim if succeeds { columns.count(column => column.tag == :power_factor) <= 1 }
+
+  // It refuses nothing else.
+  claim if fails {
+    columns.any(column => not column.holds_what_its_tag_needs())
+      or columns.all(column => column.tag == :name or column.tag == :power_factor)
+      or (columns.any(column => column.tag == :watts)
+        and not columns.any(column => column.tag == :power_factor))
+      or columns.count(column => column.tag == :power_factor) > 1
+      or columns.count(column => column.tag == :name) > 1
   }
 
   for column in columns {
@@ -58,6 +75,15 @@ pub fn checked_tags(record: Str, columns: [Column]) -> List<Tag> fails Refused {
   }
 
   tags
+}
+
+spec fn Column.holds_what_its_tag_needs(self) -> Bool {
+  match @tag {
+    none => false
+    some(:name) => @kind == :text
+    some(:parts) => @kind == :record or @kind == :records
+    some(_) => @kind == :number
+  }
 }
 
 fn fault(column: Column, columns: [Column]) -> Text? {

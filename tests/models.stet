@@ -54,6 +54,8 @@ pub fn best_by_batches(batches: [Batch], ratings: [Int; 3]) -> Score {
 }
 
 fn best_from(totals: [Int; 3], batches: [Batch], ratings: [Int; 3], whole_load: Int) -> Score {
+  claim terminates
+
   var best = score_of(totals, whole_load)
   Batch { load, count } = batches.first() else return best
   if batches.size == 1 {
