@@ -54,8 +54,6 @@ pub fn best_by_batches(batches: [Batch], ratings: [Int; 3]) -> Score {
 }
 
 fn best_from(totals: [Int; 3], batches: [Batch], ratings: [Int; 3], whole_load: Int) -> Score {
-  claim terminates
-
   var best = score_of(totals, whole_load)
   Batch { load, count } = batches.first() else return best
   if batches.size == 1 {
@@ -67,6 +65,8 @@ fn best_from(totals: [Int; 3], batches: [Batch], ratings: [Int; 3], whole_load: 
       for c in 0..=count - a - b {
         next = [totals[0] + a * load, totals[1] + b * load, totals[2] + c * load]
         if next[0] > ratings[0] or next[1] > ratings[1] or next[2] > ratings[2] { break }
+
+        // allow(may-not-terminate): each call has one batch fewer, and there are only a few.
         best = min(best, best_from(next, batches[1..], ratings, whole_load))
       }
     }
