@@ -19,6 +19,15 @@ test "a device with no proposal gets spare room, but not the room that's meant f
   expect ids(plan.unplaced) == [0]
 }
 
+test "each list is in the inventory's order, even if an earlier device was placed later" {
+  index: PhaseIndex = each(0..3)
+  var ratings: Ratings = [0, 0, 0]
+  ratings[index] = 10
+  plan = assemble(devices_of([2, 12, 8, 11]), ratings, [none, none, index, index])
+  expect ids(plan.phases[index].devices) == [0, 2]
+  expect ids(plan.unplaced) == [1, 3]
+}
+
 test "the largest currents don't overflow a total" {
   most: Current = 9_223_372_036.854_775_807
   plan = assemble(devices_of([most, most]), [most, 0, 0], [0, 0])

@@ -3,7 +3,9 @@
 //
 // The search isn't bound to find the best plan. The floors below are just under what it reaches
 // today, so that a change can't make it worse unnoticed.
+import phases
 import random
+import /tests/models { Batch }
 import /tests/trials { Trial }
 
 fn check(title: Str, trials: [Trial], min_found: Int, min_known: Int) {
@@ -30,6 +32,17 @@ fn check(title: Str, trials: [Trial], min_found: Int, min_known: Int) {
   if found < min_found or known < min_known { panic("{title}: the search has got worse") }
 }
 
+// At the default effort, this inventory's plan leaves out 3 A more than it has to.
+fn check_more_effort() {
+  batches = [Batch { load: 9_952_173_913, count: 42 }, Batch { load: 6_721_739_130, count: 43 }]
+  ratings = [136_666_666_666, 205_000_000_000, 205_000_000_000]
+  best = models.best_by_batches(batches, ratings)
+  trial = Trial { loads: models.loads_of(batches), ratings, best }
+
+  outcome = trial.run(effort: 10 * phases.default_effort)
+  if not outcome.is_best or outcome.score != trial.best { panic("{trial} still got {outcome}") }
+}
+
 fn main() {
   var rng = random.new(1)
   in_steps = List.filled_by(200, _ => Trial.in_steps(edit rng))
@@ -41,4 +54,5 @@ fn main() {
   check("Two sizes", two_sizes, min_found: 193, min_known: 173)
   check("Three sizes", three_sizes, min_found: 59, min_known: 58)
   check("Four sizes", four_sizes, min_found: 39, min_known: 39)
+  check_more_effort()
 }

@@ -55,3 +55,14 @@ refused 'data Fan { motor: F64, is_hired: Bool }
 Fan is phases.Rated { motor as :amperes }' "$fans" 'the part `is_hired` is a `Bool`'
 
 refused '' '[2000.0]' 'A device has to be a record, not a number'
+
+# If a load's tag were allowed on any of these, the field would never be counted.
+for type in 'List<F64>' 'List<F64>?' 'Text' 'Text?' 'Box<Text>'; do
+  refused "data Fan { motor: F64, lamp: $type }
+Fan is phases.Rated { motor as :amperes, lamp as :amperes }" "$fans" \
+    'caller.stet:2:24: error: refused: Fan.lamp holds'
+done
+
+refused "$fan
+Fan is phases.Rated { motor as :amperes, lamp as :parts }" "$fans" \
+  'caller.stet:2:24: error: refused: Fan.lamp holds a number'

@@ -153,3 +153,8 @@ test "a power factor in a Decimal is rounded from its own digits too" {
   inventory.add([Drive { power: 0.500_000_001, pf: 0.500_000_000_500_000_001 }])
   expect inventory.devices[0].current == 1
 }
+
+test "an F32 that isn't finite is refused" {
+  amps = F32(each(F64.infinity(), -F64.infinity(), 0.0 / 0.0))
+  expect current_read_from(amps) fails Refusal { reason: :bad_rating(_), .. }
+}
