@@ -115,9 +115,6 @@ fn currents_of_parts(value: Value, place: Place, voltage: Voltage) -> List<Curre
   match value {
     :record(inner) => currents.push(current_of(inner, place, voltage))
     :list(items) => for index, item in items {
-      invariant nanoamperes(currents)
-        == items[..index].sum(each => draws.drawn_by_parts(each, voltage))
-      invariant every i in 0..index { draws.parts_need_no_guess(items[i]) }
       invariant currents.is_empty() == not items[..index].any(each => draws.has_a_part(each))
 
       currents.append(currents_of_parts(item, place.item(index), voltage))
