@@ -94,10 +94,31 @@ For every plan that's returned:
 - Each phase's current is exactly the sum of its devices' currents, and isn't over the rating that you gave.
 - No unplaced device would fit in the room that any phase has left.
 
-Planning never loops forever. The formulas for watts and volt-amperes give the exact current, rounded
-down to the nanoampere, and a lower power factor never gives a lower current.
+Planning never loops forever.
+
+For every `add`, starting from the fields that were found in your records, rounded to nine places:
+- It keeps the earlier devices, and adds one for each record, in order, with an id of its own and the
+  record's name if it has one. If it refuses, it adds none, and gives the index of the first record at fault.
+- A device's current is the sum of all its ratings and its parts' ratings, each by its own tag's formula
+  and power factor, at the inventory's voltage, and rounded down to the nanoampere.
+- It refuses for the faults in a value that are listed under Refusals, and for nothing else. So watts with
+  no power factor are always refused, even in a part.
+- A lower power factor never gives a lower current.
+
+The check of a type's tags only passes if every field that isn't skipped has a tag that suits what it
+holds, and any `:watts` have just one `:power_factor`.
+
+**The proofs stop at your types.** That every tagged field is found, with its tag and all its digits, is
+proved for the one type in proved.stet, whose numbers are Decimals with nine places.
 
 These are only tested:
-- Reading your records: finding the fields, choosing each one's formula and power factor, adding them up, and every refusal.
-- How even a plan is, how much it places, and `is_best`. Plans for up to 7 devices are compared with trying every arrangement.
-- That planning doesn't panic, for up to a million devices. The search's indexes and sums are checked at run time.
+- Finding the fields of other types, lists of parts included, and rounding other kinds of number. Nested
+  records at any voltage are compared with a model that reads each field by hand.
+- Which field and reason a refusal gives, and that a fault in a type stops your build.
+- How even a plan is, how much it places, and `is_best`. Plans for up to 7 devices are compared with trying
+  every arrangement, and 500 plans for 20 to 100 devices of two to eight sizes with two exact models.
+  Of those, 495 are the best there is, including all where everything fits, and the rest are within 1% of
+  the supply. None is wrongly called the best. Large inventories with more sizes than that have no model.
+- That a plan's lists are in the order that devices were added.
+- That reading and planning don't panic, for up to a million devices. Indexes and sums that aren't proved
+  safe are checked at run time.
