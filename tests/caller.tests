@@ -63,6 +63,18 @@ test "lamps that exactly fill their breakers are placed, and one more isn't" {
   expect inventory.plan([20, 20, 20]).unplaced.size == 1
 }
 
+// Rounded down, 2,000 W and 1,500 W come to a nanoampere less than 3,500 W does.
+test "of two plans that leave out the same watts, the more even is chosen" {
+  powers = [3500, 3500, 2500, 2000, 2000, 1500]
+  var inventory = Inventory(230)
+  inventory.add(powers.map(power => Lamp { power }))
+
+  plan = inventory.plan([20, 20, 20])
+  watts = plan.phases.map(phase => phase.devices.sum(device => powers[device.id]))
+  expect watts.sorted() == [3500, 4000, 4000]
+  expect plan.is_best
+}
+
 test "an empty inventory has an empty plan" {
   plan = Inventory(230).plan([16, 16, 16])
   expect plan.phases.all(phase => phase.devices.is_empty() and phase.current == 0)
