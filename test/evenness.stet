@@ -34,8 +34,8 @@ fn check(title: Str, trials: [Trial], min_found: Int, min_known: Int) {
 
 // At the default effort, this inventory's plan leaves out 3 A more than it has to.
 fn check_more_effort() {
-  batches = [Batch { load: 9_952_173_913, count: 42 }, Batch { load: 6_721_739_130, count: 43 }]
-  ratings = [136_666_666_666, 205_000_000_000, 205_000_000_000]
+  batches = [Batch { load: 2289, count: 42 }, Batch { load: 1546, count: 43 }]
+  ratings = [31_433, 47_150, 47_150]
   best = models.best_by_batches(batches, ratings)
   trial = Trial { loads: models.loads_of(batches), ratings, best }
 
@@ -49,10 +49,12 @@ fn main() {
   two_sizes = List.filled_by(200, _ => Trial.in_batches(edit rng, 2, 100))
   three_sizes = List.filled_by(60, _ => Trial.in_batches(edit rng, 3, 60))
   four_sizes = List.filled_by(40, _ => Trial.in_batches(edit rng, 4, 32))
+  round_watts = List.filled_by(100, _ => Trial.in_round_watts(edit rng))
 
   check("In steps", in_steps, min_found: 199, min_known: 152)
   check("Two sizes", two_sizes, min_found: 193, min_known: 173)
   check("Three sizes", three_sizes, min_found: 59, min_known: 58)
   check("Four sizes", four_sizes, min_found: 39, min_known: 39)
+  check("Round watts", round_watts, min_found: 99, min_known: 60)
   check_more_effort()
 }

@@ -2,7 +2,7 @@
 // good the plans are at the default effort.
 import random
 import ./models { Batch }
-import ./trials { Trial }
+import ./trials { Trial, gigavolt }
 
 type Small = Int where 0 <= it <= 6
 type Few = List<(Small, Small)> where it.size <= 3
@@ -24,7 +24,7 @@ test "a plan for 20 to 100 devices is only called the best if it is" (seed: u64)
 test "wherever the search is stopped, it only calls the best plan the best" {
   loads: List<Int> = [5, 5, 4, 4, 3, 3, 3]
   ratings = each([9, 9, 9], [8, 8, 8], [12, 9, 4], [20, 20, 20])
-  trial = Trial { loads, ratings, best: models.best_by_totals(loads, ratings) }
+  trial = Trial { loads, ratings, best: models.best_by_totals(loads, ratings), voltage: gigavolt }
 
   for effort in 0..1000 { expect trial.allows(trial.run(effort)) }
   expect not trial.run(effort: 0).is_best and trial.run().is_best
