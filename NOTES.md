@@ -24,6 +24,8 @@
 - A rating or a device's current over about 9.2 billion can't be held, and is refused as too large.
 - A power factor is only checked where a rating in watts uses it.
 - Each list of devices in a plan is in the order that they were added.
+- In comparing plans, one that leaves out within a millionth of the least possible, and within a
+  milliampere of it, counts as leaving out the least. A gap may be that much over the smallest too.
 - `is_best` is false if the devices that could be placed total more than about nine million amperes,
   where the search's own sums stop being exact.
 - A part's `:name` is ignored, and a part with no rating filled in is refused as a device would be.

@@ -82,7 +82,9 @@ are exact decimals with nine places. For a breaker's rating that's read at run t
 `phases.Amperes.read(text)` and then `phases.Current.of(amperes)`. `Volts` and `Voltage` work the same way.
 
 The best plan leaves out the least current, and then has the smallest gap between its heaviest and
-lightest phases. No known method finds that quickly for every inventory, so the search stops after a set
+lightest phases. Leaving out a little less only by rounding, a milliampere at most, doesn't count.
+
+No known method finds the best plan quickly for every inventory, so the search stops after a set
 effort, which takes about a tenth of a second. `plan.is_best` says whether it ruled out every better
 plan, as it usually does for up to 20 devices. If it's false, a more even plan, or one that places more,
 may exist, and `plan(ratings, effort: 10 * phases.default_effort)` looks for longer. The same input always
@@ -116,9 +118,10 @@ These are only tested:
   records at any voltage are compared with a model that reads each field by hand.
 - Which field and reason a refusal gives, and that a fault in a type stops your build.
 - How even a plan is, how much it places, and `is_best`. Plans for up to 7 devices are compared with trying
-  every arrangement, and 500 plans for 20 to 100 devices of two to eight sizes with two exact models.
-  Of those, 495 are the best there is, including all where everything fits, and the rest are within 1% of
+  every arrangement, and 600 plans for 20 to 100 devices of two to eight sizes with two exact models.
+  Of those, 595 are the best there is, including all where everything fits, and the rest are within 1% of
   the supply. None is wrongly called the best. Large inventories with more sizes than that have no model.
+  Small plans at four voltages are compared with the best for their true, unrounded loads.
 - That a plan's lists are in the order that devices were added.
 - That reading and planning don't panic, for up to a million devices. Indexes and sums that aren't proved
   safe are checked at run time.

@@ -4,7 +4,8 @@ import ./layouts { Layout, Score, Tally }
 import ./plans { PhaseIndex }
 
 // The loads are in order, largest first. They're added to `start`, which counts any others.
-pub data Puzzle { loads: [F64], start: Tally, ratings: Currents }
+// Layouts that leave out no more than `allowance` are compared by their evenness alone.
+pub data Puzzle { loads: [F64], start: Tally, ratings: Currents, allowance: F64 = 0.0 }
 
 // If the search finished, no layout is better than `better`, or than the score to beat if it's
 // none.
@@ -29,8 +30,8 @@ pub fn Puzzle.solve(self, to_beat: Score, max_steps: Int) -> Outcome {
 
     if branch.depth < @loads.size {
       if @might_beat(best, branch.tally, remaining[branch.depth]) { @extend(branch, edit pending) }
-    } else if branch.tally.score() < best {
-      best = branch.tally.score()
+    } else if branch.tally.score(@allowance) < best {
+      best = branch.tally.score(@allowance)
       better = Layout { choices, tally: branch.tally }
       steps += choices.size
     }
@@ -48,7 +49,7 @@ fn Puzzle.might_beat(self, best: Score, tally: Tally, remaining: F64) -> Bool {
   }
 
   placeable = min(remaining, room)
-  unplaced = tally.unplaced + (remaining - placeable)
+  unplaced = max(tally.unplaced + (remaining - placeable), @allowance)
   if unplaced != best.unplaced { return unplaced < best.unplaced }
 
   // Even if that current could be poured in like water, the lightest phase would rise no higher.
@@ -56,7 +57,11 @@ fn Puzzle.might_beat(self, best: Score, tally: Tally, remaining: F64) -> Bool {
   mean = (totals.sum() + placeable) / 3.0
   lighter_pair = (totals.sum() - totals.highest() + placeable) / 2.0
   lightest = min(min(totals.lowest() + placeable, lighter_pair), min(mean, @ratings.lowest()))
-  max(totals.highest(), mean) - lightest < best.spread
+
+  // It has to place this much to leave out no more than `best` does.
+  needed = remaining - (best.unplaced - tally.unplaced)
+  heaviest = max(totals.highest(), (totals.sum() + needed) / 3.0)
+  max(heaviest - lightest, 0.0) < best.spread
 }
 
 // Adds a branch for each choice for the next load, so that the lightest phase is tried first.

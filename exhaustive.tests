@@ -61,3 +61,33 @@ test "a puzzle with a start gets the model's score, however narrowly that beats 
     expect puzzle.solve(best, 1_000_000).better is none
   }
 }
+
+// The model. It returns none if every layout leaves out more than the allowance.
+fn least_spread(tally: Tally, loads: [F64], ratings: Currents, allowance: F64) -> F64? {
+  if tally.unplaced > allowance or not tally.totals.is_within(ratings) { return none }
+
+  load = loads.first() else return tally.totals.spread()
+  choices: List<PhaseIndex?> = [0, 1, 2, none]
+  spreads = choices.filter_map(choice => {
+    least_spread(tally.plus(load, choice), loads[1..], ratings, allowance)
+  })
+
+  spreads.min()
+}
+
+test "within its allowance, a puzzle gets the most even layout" {
+  var rng = random.new(1)
+  for _ in 0..1000 {
+    loads = List.filled_by(rng.below(7), _ => F64(rng.below(9))).sorted().reversed()
+    var ratings = Currents {}
+    for index in 0..3 { ratings += Currents.on(index, F64(4 + 3 * rng.below(3))) }
+
+    allowance = best_from(Tally {}, loads, ratings).unplaced + F64(rng.below(5))
+    spread = least_spread(Tally {}, loads, ratings, allowance) else panic("the best is allowed")
+    puzzle = Puzzle { loads, start: Tally {}, ratings, allowance }
+    outcome = puzzle.solve(Score { unplaced: allowance, spread: spread + 1.0 }, 1_000_000)
+    layout = outcome.better else panic("it found nothing")
+    expect layout.tally.unplaced <= allowance and layout.tally.totals.spread() == spread
+    expect puzzle.solve(Score { unplaced: allowance, spread }, 1_000_000).better is none
+  }
+}

@@ -18,7 +18,10 @@ pub fn Tally.plus(self, load: F64, choice: PhaseIndex?) -> Tally {
   }
 }
 
-pub fn Tally.score(self) -> Score { Score { unplaced: @unplaced, spread: @totals.spread() } }
+// Leaving out less than `allowance` scores no better than leaving out that much.
+pub fn Tally.score(self, allowance: F64 = 0.0) -> Score {
+  Score { unplaced: max(@unplaced, allowance), spread: @totals.spread() }
+}
 
 // A choice for each of a list's first loads, and what those add up to.
 pub data Layout { choices: List<PhaseIndex?> = [], tally: Tally = Tally {} }

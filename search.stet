@@ -11,6 +11,9 @@ pub const default_effort = 4_000_000
 // A group has to be small enough to search in full many times over.
 const group_size = 10
 
+// This is a milliampere, which covers the rounding of a million ratings.
+const max_margin = 1_000_000.0
+
 // A choice for each device, in the same order. `is_best` says that no better one exists.
 pub data Proposal { choices: List<PhaseIndex?>, is_best: Bool }
 
@@ -24,7 +27,7 @@ pub fn propose(devices: [Device], ratings: Ratings, effort: Size = default_effor
 
   var search = Search(order.map(at => nanoamperes(devices[at].current)), Currents.of(ratings))
   search.settle_largest(effort / 2)
-  search.rework_groups(effort / 2)
+  if search.is_best { search.even_out_ties(effort / 2) } else { search.rework_groups(effort / 2) }
 
   var choices = List<PhaseIndex?>.filled(devices.size, none)
   for rank, at in order { choices[at] = search.best.choices[rank] }
@@ -58,6 +61,22 @@ fn Search.settle_largest(edit self, max_steps: Int) {
     @is_best = is_whole and outcome.is_finished
     steps += outcome.steps + @loads.size
   }
+}
+
+// Each rating's current was rounded, so two layouts that leave out the same load can differ by some
+// nanoamperes, and that mustn't count for more than evenness. Once the least that can be left out
+// is known, this finds the most even layout that's within a millionth of it.
+fn Search.even_out_ties(edit self, max_steps: Int) {
+  least = @best.tally.unplaced
+  margin = min(least / 1_000_000.0, max_margin).floor()
+  if margin == 0.0 { return }
+
+  // A gap that's within the margin is a tie too, and ruling those out could take every step.
+  to_beat = Score { unplaced: least + margin, spread: @best.tally.totals.spread() - margin }
+  puzzle = Puzzle { loads: @loads, start: Tally {}, ratings: @ratings, allowance: least + margin }
+  outcome = puzzle.solve(to_beat, max_steps)
+  if outcome.better is some(layout) { @best = layout }
+  @is_best = outcome.is_finished
 }
 
 // Lifts out a random group of loads and puts them back in the best way, again and again. The seed

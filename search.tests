@@ -52,6 +52,16 @@ test "placing more comes before evenness" {
   expect score_of(plan_for([6, 5, 5], [10, 0, 0])) == (6, 10)
 }
 
+// The choice is between a gap of 10 A, and a gap of 5 A with `extra` more left out.
+test "evenness only comes first within a millionth of what's left out, and a milliampere at most" {
+  (too_many, margin) = each((0, Amperes(0.000_035)), (100, Amperes(0.001)))
+  extra = each(Amperes.units(1), margin, margin + 0.000_000_001)
+  large = Current(35 + extra)
+  currents = List.filled(too_many + 2, large) + [25, 20, 20, 15]
+  spread = score_of(plan_for(currents, [46, 46, 46])).1
+  expect spread == if extra <= margin { 5 - extra } else { 10 - extra }
+}
+
 test "a search with no effort doesn't call its answer the best" {
   expect not propose(devices_of([5, 5, 4, 4, 3, 3, 3]), [9, 9, 9], effort: 0).is_best
 }

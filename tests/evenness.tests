@@ -29,3 +29,14 @@ test "wherever the search is stopped, it only calls the best plan the best" {
   for effort in 0..1000 { expect trial.allows(trial.run(effort)) }
   expect not trial.run(effort: 0).is_best and trial.run().is_best
 }
+
+test "the same goes for a search that's stopped between two plans that leave out the same watts" {
+  trial = Trial {
+    loads: [3500, 3500, 2500, 2000, 2000, 1500],
+    ratings: [4600; 3],
+    best: (3500, 500),
+  }
+
+  for effort in 0..1000 { expect trial.allows(trial.run(effort)) }
+  expect trial.run(effort: 1000).is_best
+}
