@@ -3,7 +3,18 @@
 ## Open questions
 - **Which devices are left out when they can't all fit?** SPEC.md doesn't say. The plan leaves out as
   little current as it can, and evenness comes second. So it may drop several small lights to fit one
-  heater, and no device has priority over another.
+  heater, and no device has priority over another. It will also give up amperes of evenness to supply
+  one more watt.
+- **Is a quick plan worth more than one that places everything?** On a supply that's nearly full, the
+  search can stop with a device unplaced although all would fit, and only `is_best` says so. At 230 V on
+  400 A breakers, 149 devices of 1,100 W and 70 of 1,600 W all fit, but one is left out even at ten times
+  the default effort. An exact search for inventories of few sizes would mend that case, at some cost in time.
+- **Is a rating that's left blank beside a filled one a mistake?** It's taken as no load, so that a
+  type can offer watts or amperes. But a fogger whose heater was left as none then counts only its pump,
+  with no warning, and could trip its phase. The alternative is a tag for a rating that has to be given.
+  A field that isn't optional does that job today.
+- **Is "even" in amperes, or in each phase's share of its breaker?** In amperes. So where one breaker is
+  smaller, its phase may be filled right to its rating while the others have room to spare.
 - **Which way does a current round?** Down, to the nanoampere, so that six 400 W lamps at 120 V do fit
   a 20 A breaker. A phase's unrounded current can therefore pass its rating by less than a
   nanoampere for each rating on it.

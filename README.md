@@ -86,9 +86,9 @@ lightest phases. Leaving out a little less only by rounding, a milliampere at mo
 
 No known method finds the best plan quickly for every inventory, so the search stops after a set
 effort, which takes about a tenth of a second. `plan.is_best` says whether it ruled out every better
-plan, as it usually does for up to 20 devices. If it's false, a more even plan, or one that places more,
-may exist, and `plan(ratings, effort: 10 * phases.default_effort)` looks for longer. The same input always
-gives the same plan.
+plan, as it usually does for up to 18 devices. If it's false, there may be a more even plan, or one that
+places more, or even everything. `plan(ratings, effort: 10 * phases.default_effort)` looks for longer. The
+same input always gives the same plan.
 
 ## What's proved
 For every plan that's returned:
@@ -99,10 +99,10 @@ For every plan that's returned:
 Planning never loops forever.
 
 For every `add`, starting from the fields that were found in your records, rounded to nine places:
-- It keeps the earlier devices, and adds one for each record, in order, with an id of its own and the
-  record's name if it has one. If it refuses, it adds none, and gives the index of the first record at fault.
-- A device's current is the sum of all its ratings and its parts' ratings, each by its own tag's formula
-  and power factor, at the inventory's voltage, and rounded down to the nanoampere.
+- It keeps the earlier devices, and adds one for each record, in order, with an id of its own. If it
+  refuses, it adds none, and gives the index of the first record at fault.
+- A device's current is the sum of all its ratings and its parts' ratings. Each is converted by its own
+  tag's formula and power factor, at the inventory's voltage, and is rounded down to the nanoampere.
 - It refuses for the faults in a value that are listed under Refusals, and for nothing else. So watts with
   no power factor are always refused, even in a part.
 - A lower power factor never gives a lower current.
@@ -116,7 +116,8 @@ proved for the one type in proved.stet, whose numbers are Decimals with nine pla
 These are only tested:
 - Finding the fields of other types, lists of parts included, and rounding other kinds of number. Nested
   records at any voltage are compared with a model that reads each field by hand.
-- Which field and reason a refusal gives, and that a fault in a type stops your build.
+- Picking out a device's name, and which field and reason a refusal gives.
+- Telling whether a field holds a number, text or records, and that a fault in a type stops your build.
 - How even a plan is, how much it places, and `is_best`. Plans for up to 7 devices are compared with trying
   every arrangement, and 600 plans for 20 to 100 devices of two to eight sizes with two exact models.
   Of those, 595 are the best there is, including all where everything fits, and the rest are within 1% of
@@ -124,4 +125,4 @@ These are only tested:
   Small plans at four voltages are compared with the best for their true, unrounded loads.
 - That a plan's lists are in the order that devices were added.
 - That reading and planning don't panic, for up to a million devices. Indexes and sums that aren't proved
-  safe are checked at run time.
+  safe are checked at run time. Parts nested tens of thousands deep can run out of memory.
