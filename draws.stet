@@ -26,7 +26,7 @@ pub spec fn drawn_by_field(field: Field, stated: Int, voltage: Voltage) -> Int {
     :volt_amperes => rating * billion / voltage.units
     :watts => if stated > 0 { rating * billion * billion / (voltage.units * stated) } else { 0 }
     :watts_at(fixed) => rating * billion * billion / (voltage.units * fixed.units)
-    :power_factor | :name | :parts => 0
+    :power_factor | :name | :priority | :parts => 0
   }
 }
 
@@ -62,7 +62,7 @@ pub spec fn is_sound(field: Field, stated: Int) -> Bool {
   match field.tag {
     :amperes | :volt_amperes | :watts_at(_) => is_possible(amount)
     :watts => is_possible(amount) and 0 < stated <= billion
-    :power_factor | :name | :parts => true
+    :power_factor | :name | :priority | :parts => true
   }
 }
 
@@ -123,6 +123,6 @@ pub spec fn can_supply(nanoamperes: Int, field: Field, voltage: Voltage) -> Bool
     :amperes => nanoamperes >= billionths(amount)
     :volt_amperes | :watts | :watts_at(_) =>
       (nanoamperes + 1) * voltage.units > billionths(amount) * billion
-    :power_factor | :name | :parts => true
+    :power_factor | :name | :priority | :parts => true
   }
 }

@@ -79,23 +79,27 @@ fn kind_beneath<W: wrapper of Rated>() -> Kind {
   never
 }
 
-trait PlainNumber: Number {}
+trait PlainInteger: Number {}
 
-u8 is PlainNumber
-u16 is PlainNumber
-u32 is PlainNumber
-u64 is PlainNumber
-i8 is PlainNumber
-i16 is PlainNumber
-i32 is PlainNumber
-Int is PlainNumber
-i128 is PlainNumber
-F64 is PlainNumber
+u8 is PlainInteger
+u16 is PlainInteger
+u32 is PlainInteger
+u64 is PlainInteger
+i8 is PlainInteger
+i16 is PlainInteger
+i32 is PlainInteger
+Int is PlainInteger
+i128 is PlainInteger
 
 // A float holds every integer that's small enough to be a rating.
-every PlainNumber is Rated {
-  kind = :number
+every PlainInteger is Rated {
+  kind = :integer
   fn value(self) -> Value { :number(Amount.of_float(F64(self))) }
+}
+
+F64 is Rated {
+  kind = :number
+  fn value(self) -> Value { :number(Amount.of_float(self)) }
 }
 
 every Decimal is Rated {

@@ -12,6 +12,7 @@ pub module
 import ./draws
 import ./fields
 import ./plans
+import ./priorities
 import ./reading
 import ./search
 import ./tags
@@ -26,6 +27,7 @@ pub type Volts = units.Volts
 pub type Voltage = units.Voltage
 pub type Ratio = units.Ratio
 pub type PowerFactor = units.PowerFactor
+pub type Priority = priorities.Priority
 
 pub type Device = plans.Device
 pub type Phase = plans.Phase
@@ -88,7 +90,9 @@ pub fn Inventory.add<R: Rated>(edit self, records: [R]) fails Refusal {
     record = fields.record_of(each)
     place = reading.place_of(record, index)
     current = reading.current_of(record, place, @voltage)
-    added.push(Device { id: @devices.size + index, name: place.name else "{place}", current })
+    priority = reading.priority_of(record, place)
+    name = place.name else "{place}"
+    added.push(Device { id: @devices.size + index, name, current, priority })
   }
 
   @devices.append(added)

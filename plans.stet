@@ -1,9 +1,10 @@
 // What a plan is, and the only code that can make one. It takes a proposal from elsewhere and
 // trusts none of it, so a plan's rules hold whatever the search does.
+import ./priorities { Priority }
 import ./units { Current }
 
 // `id` is the device's position in the inventory, from 0.
-pub data Device { id: Size, name: Text, current: Current }
+pub data Device { id: Size, name: Text, current: Current, priority: Priority? = none }
 
 pub type PhaseIndex = Int where 0 <= it < 3
 

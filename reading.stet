@@ -1,10 +1,18 @@
-// Works out a record's current from its tagged fields, or says which field it can't use and why.
+// Works out a record's current and priority from its tagged fields, or says which field it can't
+// use and why.
 import ./amounts { Amount }
 import ./draws
 import ./fields { Field, Record, Value }
+import ./priorities { Priority, most_important }
 import ./units { Amperes, Current, Demand, Power, PowerFactor, Ratio, Voltage }
 
-pub type Reason = no_power_factor | bad_power_factor(F64) | bad_rating(F64) | no_rating | too_large
+pub type Reason =
+  | no_power_factor
+  | bad_power_factor(F64)
+  | bad_rating(F64)
+  | no_rating
+  | too_large
+  | bad_priority(F64)
 
 // `index` is the record's position in the list that was being added, and `name` is its name if it
 // has one. `field` is a path, such as `motors[1].power`, and is empty if the fault is in the record
@@ -28,6 +36,7 @@ Refusal is Shown {
       :bad_rating(found) => "a rating is a finite number that's 0 or more, not {found}"
       :no_rating => "none of its ratings is given"
       :too_large => "the load is too large to count"
+      :bad_priority(found) => "a priority is a whole number from 1 to 9, not {found}"
     }
 
     "{@place}: {why}"
@@ -79,7 +88,7 @@ pub fn current_of(record: Record, place: Place, voltage: Voltage) -> Current fai
         power_factor_for(field, record, place),
       )
       :watts_at(factor) => units.current_of_watts(rating<Power>(amount, at), voltage, factor)
-      :power_factor | :name | :parts => continue
+      :power_factor | :name | :priority | :parts => continue
     }
 
     currents.push(converted else fail at.refusal(:too_large))
@@ -144,6 +153,41 @@ fn power_factor_for(watts: Field, record: Record, place: Place) -> PowerFactor f
   fail place.inside(watts).refusal(:no_power_factor)
 }
 
+// The most important of the record's own priority and those of its parts, at any depth.
+//
+// A refusal's path is put together on the way back up, so that sound parts cost no text.
+pub fn priority_of(record: Record, place: Place) -> Priority? fails Refusal {
+  var found: Priority? = none
+  for field in record.fields {
+    if field.value is :record(_) | :list(_) {
+      inner = priority_of_parts(field.value, place) catch refusal { fail refusal.under(field.name) }
+      found = most_important(found, inner)
+    } else if field.tag == :priority and field.value is :number(amount) {
+      own = as_priority(amount) else fail place.inside(field).refusal(:bad_priority(amount.given))
+      found = most_important(found, own)
+    }
+  }
+
+  found
+}
+
+fn priority_of_parts(value: Value, place: Place) -> Priority? fails Refusal {
+  var found: Priority? = none
+  match value {
+    :record(part) => found = priority_of(part, place)
+    :list(items) => for index, item in items {
+      inner = priority_of_parts(item, place) catch refusal { fail refusal.under("[{index}]") }
+      found = most_important(found, inner)
+    }
+    :absent | :number(_) | :text(_) => {}
+  }
+
+  found
+}
+
+// The check of the type's tags has made sure that the amount is an integer.
+fn as_priority(amount: Amount) -> Priority? { Priority.of((try amount.rounded).to_int(:down)) }
+
 pub spec fn Place.is_in_same_record(self, other: Place) -> Bool {
   @record == other.record and @index == other.index and @name == other.name
 }
@@ -155,3 +199,9 @@ fn Place.inside(self, field: Field) -> Place {
 fn Place.item(self, index: Size) -> Place { Place { ..self, field: "{@field}[{index}]" } }
 
 fn Place.refusal(self, reason: Reason) -> Refusal { Refusal { place: self, reason } }
+
+// Puts a field's name or an index in front of the path.
+fn Refusal.under(self, step: Str) -> Refusal {
+  dot = if @place.field.starts_with("[") { "" } else { "." }
+  Place { ..@place, field: "{step}{dot}{@place.field}" }.refusal(@reason)
+}

@@ -10,10 +10,12 @@ pub type Tag =
   | parts  // A record, or a list of them, with tags and a power factor of its own.
   | power_factor
   | name
+  | priority
 
 // What a field's type holds, if it holds anything.
 pub table Kind | description: Str {
-  number       | "a number"
+  integer      | "a number"
+  number       | "a number"  // This is a float or a Decimal.
   text         | "text"
   record       | "a record"
   records      | "a list or an optional of records"
@@ -24,15 +26,16 @@ pub table Kind | description: Str {
 pub data Column { name: Text, tag: Tag?, kind: Kind, place: Place? = none }
 
 table suits(tag: Tag, kind: Kind) -> Bool {
-  :amperes or :volt_amperes or :watts or :watts_at(_) or :power_factor | :number => true
-  :name  | :text               => true
-  :parts | :record or :records => true
-  _      | _                   => false
+  :amperes or :volt_amperes or :watts or :watts_at(_) or :power_factor | :integer or :number => true
+  :priority | :integer            => true
+  :name     | :text               => true
+  :parts    | :record or :records => true
+  _         | _                   => false
 }
 
 table is_load(tag: Tag) -> Bool {
   :amperes or :volt_amperes or :watts or :watts_at(_) or :parts => true
-  :power_factor or :name                                        => false
+  :power_factor or :name or :priority                           => false
 }
 
 // Returns each column's tag. It fails, at the first field that's at fault, unless records of this
@@ -52,15 +55,17 @@ pub fn checked_tags(record: Str, columns: [Column]) -> List<Tag> fails Refused {
   }
 
   claim if succeeds { columns.count(column => column.tag == :power_factor) <= 1 }
+  claim if succeeds { columns.count(column => column.tag == :priority) <= 1 }
 
   // It refuses nothing else.
   claim if fails {
     columns.any(column => not column.holds_what_its_tag_needs())
-      or columns.all(column => column.tag == :name or column.tag == :power_factor)
+      or columns.all(column => column.tag is some(:name | :power_factor | :priority))
       or (columns.any(column => column.tag == :watts)
         and not columns.any(column => column.tag == :power_factor))
       or columns.count(column => column.tag == :power_factor) > 1
       or columns.count(column => column.tag == :name) > 1
+      or columns.count(column => column.tag == :priority) > 1
   }
 
   for column in columns {
@@ -82,7 +87,8 @@ spec fn Column.holds_what_its_tag_needs(self) -> Bool {
     none => false
     some(:name) => @kind == :text
     some(:parts) => @kind == :record or @kind == :records
-    some(_) => @kind == :number
+    some(:priority) => @kind == :integer
+    some(_) => @kind == :integer or @kind == :number
   }
 }
 
@@ -90,6 +96,10 @@ fn fault(column: Column, columns: [Column]) -> Text? {
   tag = column.tag else return "has no unit tag. Tag it, or skip it if it isn't a load"
 
   if not suits(tag, column.kind) {
+    if tag == :priority {
+      return "is tagged as a priority, but doesn't hold an integer"
+    }
+
     return "holds {column.kind.description}, which doesn't suit its tag"
   }
 

@@ -46,3 +46,14 @@ test "only records can be parts, and parts count as a load" {
   expect refusal([Column { name: "motors", tag: each(:parts, :amperes), kind: :list }])
     == "Fan.motors holds a list of values that aren't records, which doesn't suit its tag."
 }
+
+test "a priority is one integer field, and isn't a load" {
+  lamp = Column { name: "lamp", tag: :amperes, kind: :integer }
+  rank = Column { name: "rank", tag: :priority, kind: :integer }
+  expect refusal([lamp, rank]) is none
+  expect refusal([rank]) == "Fan has no field that's tagged as a load."
+  expect refusal([lamp, rank, Column { ..rank, name: "level" }])
+    == "Fan.rank shares a tag that only one field can have."
+  expect refusal([lamp, Column { ..rank, kind: each(:number, :text, :record, :records, :list) }])
+    == "Fan.rank is tagged as a priority, but doesn't hold an integer."
+}

@@ -66,3 +66,13 @@ done
 refused "$fan
 Fan is phases.Rated { motor as :amperes, lamp as :parts }" "$fans" \
   'caller.stet:2:24: error: refused: Fan.lamp holds a number'
+
+for type in 'Text' 'F64' 'F32?' 'phases.Amperes' 'List<Int>'; do
+  refused "data Fan { motor: F64, rank: $type }
+Fan is phases.Rated { motor as :amperes, rank as :priority }" "$fans" \
+    "caller.stet:2:24: error: refused: Fan.rank is tagged as a priority, but doesn't hold an integer"
+done
+
+refused 'data Fan { motor: F64, rank: Int, level: u8? }
+Fan is phases.Rated { motor as :amperes, rank as :priority, level as :priority }' "$fans" \
+  'caller.stet:2:24: error: refused: Fan.rank shares a tag that only one field can have'

@@ -1,0 +1,8 @@
+// How much a device matters when the supply is short.
+
+// 1 is the most important. A device that has no priority is less important than 9.
+pub type Priority = Int where 1 <= it <= 9
+
+pub fn most_important(a: Priority?, b: Priority?) -> Priority? {
+  if a is some(first) and b is some(second) { min(first, second) } else { a else b }
+}
