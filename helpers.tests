@@ -1,8 +1,14 @@
 import ./plans { Device }
+import ./priorities { Priority }
 import ./units { Current }
 
 pub fn devices_of(currents: [Current]) -> List<Device> {
   List.filled_by(currents.size, id => Device { id, name: "device {id}", current: currents[id] })
+}
+
+pub fn ranked(loads: [(Current, Priority?)]) -> List<Device> {
+  devices_of(loads.map(load => load.0))
+    .map(device => { Device { ..device, priority: loads[device.id].1 } })
 }
 
 pub fn ids(devices: [Device]) -> List<Int> { devices.map(device => Int(device.id)) }

@@ -53,7 +53,8 @@ pub fn Inventory.new(voltage: Voltage) -> Inventory {
 }
 
 // Adds a device for each record. If one is refused, then none is added.
-pub fn Inventory.add<R: Rated>(edit self, records: [R]) fails Refusal {
+// `priority` stands in for each record that doesn't give its own.
+pub fn Inventory.add<R: Rated>(edit self, records: [R], priority: Priority? = none) fails Refusal {
   spec before = old @devices
 
   claim @voltage == old @voltage
@@ -90,9 +91,12 @@ pub fn Inventory.add<R: Rated>(edit self, records: [R]) fails Refusal {
     record = fields.record_of(each)
     place = reading.place_of(record, index)
     current = reading.current_of(record, place, @voltage)
-    priority = reading.priority_of(record, place)
-    name = place.name else "{place}"
-    added.push(Device { id: @devices.size + index, name, current, priority })
+    added.push(Device {
+      id: @devices.size + index,
+      name: place.name else "{place}",
+      current,
+      priority: reading.priority_of(record, place, stand_in: priority),
+    })
   }
 
   @devices.append(added)

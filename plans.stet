@@ -1,6 +1,6 @@
 // What a plan is, and the only code that can make one. It takes a proposal from elsewhere and
 // trusts none of it, so a plan's rules hold whatever the search does.
-import ./priorities { Priority }
+import ./priorities { Priority, Rank, rank_count, rank_of }
 import ./units { Current }
 
 // `id` is the device's position in the inventory, from 0.
@@ -35,7 +35,9 @@ fn Phase.add(edit self, take device: Device) {
 fn Phase.sort(edit self) { @devices.sort_by(device => device.id) }
 
 // Puts each device on the phase that's proposed for it, if it fits. The others then go wherever
-// there's room, and are unplaced only if there's none.
+// there's room, and are unplaced only if there's none. It finishes each priority before it starts
+// the next, so no proposal can give a less important device the room that a more important one
+// needs.
 pub fn assemble(devices: [Device], ratings: Ratings, proposal: [PhaseIndex?]) -> Plan {
   require proposal.size == devices.size
 
@@ -43,19 +45,33 @@ pub fn assemble(devices: [Device], ratings: Ratings, proposal: [PhaseIndex?]) ->
 
   [l1, l2, l3] = ratings
   var phases = [Phase { rating: l1 }, Phase { rating: l2 }, Phase { rating: l3 }]
-  waiting = place_as_proposed(edit phases, devices, proposal)
-  unplaced = place_anywhere(edit phases, waiting)
+  var unplaced = List<Device>()
+  for rank, is_used in ranks_used(devices) {
+    if not is_used { continue }
+
+    waiting = place_as_proposed(edit phases, devices, proposal, rank)
+    unplaced.append(place_anywhere(edit phases, waiting))
+  }
+
   phases[0].sort()
   phases[1].sort()
   phases[2].sort()
+  unplaced.sort_by(device => device.id)
   Plan { phases, unplaced }
 }
 
-// Returns the devices that it didn't place.
+fn ranks_used(devices: [Device]) -> [Bool; rank_count] {
+  var is_used = [false; rank_count]
+  for device in devices { is_used[rank_of(device.priority)] = true }
+  is_used
+}
+
+// Returns the devices of this rank that it didn't place.
 fn place_as_proposed(
   edit phases: [Phase; 3],
   devices: [Device],
   proposal: [PhaseIndex?],
+  rank: Rank,
 ) -> List<Device> {
   require proposal.size == devices.size
 
@@ -71,6 +87,8 @@ fn place_as_proposed(
       times_placed(phases, each) + waiting.count_of(each)
         == times_placed(old phases, each) + devices[..at].count_of(each)
     }
+
+    if rank_of(device.priority) != rank { continue }
 
     if proposal[at] is some(index) and phases[index].has_room_for(device) {
       phases[index].add(device)

@@ -1,4 +1,4 @@
-import ./helpers { devices_of, ids }
+import ./helpers { devices_of, ids, ranked }
 
 test "a proposal that fits is followed, right up to the rating" {
   plan = assemble(devices_of([4, 10, 6, 1.5]), [10, 10, 10], [2, 0, 2, 1])
@@ -32,4 +32,20 @@ test "the largest currents don't overflow a total" {
   most: Current = 9_223_372_036.854_775_807
   plan = assemble(devices_of([most, most]), [most, 0, 0], [0, 0])
   expect plan.phases[0].current == most and ids(plan.unplaced) == [1]
+}
+
+test "a proposal can't leave a device out for a less important one" {
+  (more, less) = each<(Priority, Priority?)>((1, 2), (9, none))
+  plan = assemble(ranked([(10, less), (3, less), (1, more)]), [10, 0, 0], [0, none, none])
+  expect ids(plan.phases[0].devices) == [1, 2] and ids(plan.unplaced) == [0]
+}
+
+test "a device that has to give way gets any room that's left on another phase" {
+  plan = assemble(ranked([(5, 2), (8, 1)]), [10, 5, 0], [0, none])
+  expect plan.phases.map(phase => ids(phase.devices)) == [[1], [0], []]
+}
+
+test "the unplaced are in the inventory's order, whatever their priorities" {
+  plan = assemble(ranked([(9, none), (9, 3), (9, 1), (9, 3)]), [1, 1, 1], [0, 1, 2, none])
+  expect ids(plan.unplaced) == [0, 1, 2, 3]
 }

@@ -153,28 +153,28 @@ fn power_factor_for(watts: Field, record: Record, place: Place) -> PowerFactor f
   fail place.inside(watts).refusal(:no_power_factor)
 }
 
-// The most important of the record's own priority and those of its parts, at any depth.
+// The most important of the record's own priority, or else the stand-in, and those of its parts at
+// any depth.
 //
 // A refusal's path is put together on the way back up, so that sound parts cost no text.
-pub fn priority_of(record: Record, place: Place) -> Priority? fails Refusal {
-  var found: Priority? = none
+pub fn priority_of(record: Record, place: Place, stand_in: Priority?) -> Priority? fails Refusal {
+  var own: Priority? = none, of_parts: Priority? = none
   for field in record.fields {
     if field.value is :record(_) | :list(_) {
       inner = priority_of_parts(field.value, place) catch refusal { fail refusal.under(field.name) }
-      found = most_important(found, inner)
+      of_parts = most_important(of_parts, inner)
     } else if field.tag == :priority and field.value is :number(amount) {
       own = as_priority(amount) else fail place.inside(field).refusal(:bad_priority(amount.given))
-      found = most_important(found, own)
     }
   }
 
-  found
+  most_important(own else stand_in, of_parts)
 }
 
 fn priority_of_parts(value: Value, place: Place) -> Priority? fails Refusal {
   var found: Priority? = none
   match value {
-    :record(part) => found = priority_of(part, place)
+    :record(part) => found = priority_of(part, place, stand_in: none)
     :list(items) => for index, item in items {
       inner = priority_of_parts(item, place) catch refusal { fail refusal.under("[{index}]") }
       found = most_important(found, inner)

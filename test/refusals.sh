@@ -76,3 +76,14 @@ done
 refused 'data Fan { motor: F64, rank: Int, level: u8? }
 Fan is phases.Rated { motor as :amperes, rank as :priority, level as :priority }' "$fans" \
   'caller.stet:2:24: error: refused: Fan.rank shares a tag that only one field can have'
+
+# A list's priority that's out of range stops the build, or the program if it's only known then.
+tagged_fan="$fan
+Fan is phases.Rated { motor as :amperes; skip lamp }"
+refused "$tagged_fan" "$fans, priority: 0" 'error: literal-range'
+refused "$tagged_fan" "$fans, priority: 10" 'error: literal-range'
+
+build "$tagged_fan" "$fans, priority: 9 + Env.args().size" || { cat $output; exit 1; }
+tmp/refusals/caller
+if tmp/refusals/caller ten > $output 2>&1; then echo "A priority of 10 was accepted"; exit 1; fi
+grep -q 'not a valid Priority' $output || { cat $output; exit 1; }

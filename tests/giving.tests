@@ -7,9 +7,9 @@ Unit is phases.Rated {
   amps as :amperes, level as :priority, spare as :parts, parts as :parts
 }
 
-fn priorities_of<R: phases.Rated>(records: [R]) -> List<Priority?> {
+fn priorities_of<R: phases.Rated>(records: [R], priority: Priority? = none) -> List<Priority?> {
   var inventory = Inventory(230)
-  inventory.add(records)
+  inventory.add(records, priority)
   inventory.devices.map(device => device.priority)
 }
 
@@ -21,10 +21,27 @@ test "a device takes the most important of its own priority and its parts', at a
     Unit { parts: [Unit { level: 6 }] },
   ]
   expect priorities_of(units) == [none, 7, 2, 6]
+  expect priorities_of(units, priority: 4) == [4, 7, 2, 4]
 
   parts = [Unit { level: 9 }, Unit { level: 3 }, Unit {}]
   expect priorities_of([Unit { level: 1, parts }, Unit { level: 4, parts }]) == [1, 3]
   expect priorities_of([Unit { spare: Box.of(Unit { level: 2 }), parts }]) == [2]
+}
+
+data Lamp { amps: Int }
+Lamp is phases.Rated { amps as :amperes }
+
+test "a list's priority stands in for a record's own, but not for a part's" {
+  expect priorities_of([Lamp { amps: 1 }], priority: 4) == [4]
+  expect priorities_of([Unit { level: 7, parts: [Unit {}] }], priority: 4) == [7]
+  expect priorities_of([Unit { parts: [Unit { level: 2 }] }], priority: 4) == [2]
+  expect priorities_of([Unit { level: 0 }], priority: 4) fails Refusal { .. }
+}
+
+// test/refusals.sh tries passing one to `add` directly.
+test "a list's priority can come from outside, but only from 1 to 9" {
+  expect Priority.of(each(0, 10, -1)) is none
+  expect priorities_of([Lamp { amps: 1 }], Priority.of(9) else never) == [9]
 }
 
 test "a priority isn't a rating" {
