@@ -15,6 +15,7 @@ import ./plans
 import ./priorities
 import ./reading
 import ./search
+import ./summaries
 import ./tags
 import ./units
 
@@ -33,6 +34,8 @@ pub type Device = plans.Device
 pub type Phase = plans.Phase
 pub type Plan = plans.Plan
 pub type Ratings = plans.Ratings
+pub type Subtotal = summaries.Subtotal
+pub type SummaryEntry = summaries.SummaryEntry
 
 pub type Place = reading.Place
 pub type Reason = reading.Reason

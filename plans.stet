@@ -1,6 +1,7 @@
 // What a plan is, and the only code that can make one. It takes a proposal from elsewhere and
 // trusts none of it, so a plan's rules hold whatever the search does.
 import ./priorities { Priority, Rank, rank_count, rank_of }
+import ./summaries { SummaryEntry }
 import ./units { Current }
 
 // `id` is the device's position in the inventory, from 0.
@@ -22,6 +23,9 @@ pub type Phase {
 // Each list of devices is in the inventory's order. `is_best` says that the search ruled out every
 // better plan, and is false if it ran out of effort first.
 pub data Plan { phases: [Phase; 3], unplaced: List<Device>, is_best: Bool = false }
+
+// One entry for each priority in the inventory, with the most important first and none last.
+pub fn Plan.summary(self) -> List<SummaryEntry> { summaries.summary_of(self) }
 
 fn Phase.has_room_for(self, device: Device) -> Bool { device.current <= @rating - @current }
 
