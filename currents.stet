@@ -18,9 +18,11 @@ pub fn Currents.of(ratings: Ratings) -> Currents {
 
 // A load on one phase, with nothing on the other two.
 pub fn Currents.on(index: PhaseIndex, load: F64) -> Currents {
-  var phases = [0.0; 3]
-  phases[index] = load
-  Currents { phases }
+  match index {
+    0 => Currents { phases: [load, 0.0, 0.0] }
+    1 => Currents { phases: [0.0, load, 0.0] }
+    2 => Currents { phases: [0.0, 0.0, load] }
+  }
 }
 
 pub fn Currents.is_within(self, limits: Currents) -> Bool { (limits - self).lowest() >= 0.0 }

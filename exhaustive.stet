@@ -1,37 +1,45 @@
 // Finds the best layout of some loads by branch and bound.
 import ./currents { Currents }
-import ./layouts { Layout, Score, Tally }
+import ./layouts { Layout, Load, Score, Tally }
 import ./plans { PhaseIndex }
 
 // The loads are in order, largest first. They're added to `start`, which counts any others.
-// Layouts that leave out no more than `allowance` are compared by their evenness alone.
-pub data Puzzle { loads: [F64], start: Tally, ratings: Currents, allowance: F64 = 0.0 }
+// Layouts that leave out no more of a rank than its allowance are tied on that rank.
+pub data Puzzle<n> {
+  loads: [Load],
+  start: Tally<n>,
+  ratings: Currents,
+  allowances: [F64; n] = [0.0; n],
+}
 
 // If the search finished, no layout is better than `better`, or than the score to beat if it's
 // none.
-pub data Outcome { better: Layout?, is_finished: Bool, steps: Int }
+pub data Outcome<n> { better: Layout<n>?, is_finished: Bool, steps: Int }
 
 // The first `depth` loads have been decided, and `choice` is for the last of them.
-data Branch { depth: Size, choice: PhaseIndex?, tally: Tally }
+data Branch<n> { depth: Size, choice: PhaseIndex?, tally: Tally<n> }
 
 // Looks for the best layout that beats a score, and gives up after about `max_steps` steps.
-pub fn Puzzle.solve(self, to_beat: Score, max_steps: Int) -> Outcome {
+pub fn Puzzle.solve(self, to_beat: Score<n>, max_steps: Int) -> Outcome<n> {
   claim result.steps > 0
 
-  var remaining = List.filled(@loads.size + 1, 0.0)
-  for at, load in reverse @loads { remaining[at] = remaining[at + 1] + load }
+  var remaining = List.filled(@loads.size + 1, [0.0; n])
+  for at, load in reverse @loads {
+    remaining[at] = remaining[at + 1]
+    remaining[at][load.rank] += load.current
+  }
 
-  var better: Layout? = none, best = to_beat, steps = @loads.size + 1
+  var better: Layout<n>? = none, best = to_beat, steps = @loads.size + 1
   var choices = List<PhaseIndex?>.filled(@loads.size, none)
-  var pending: List<Branch> = [Branch { depth: 0, choice: none, tally: @start }]
+  var pending: List<Branch<n>> = [Branch { depth: 0, choice: none, tally: @start }]
   while steps < max_steps and pending.pop() is some(branch) {
     steps += 1
     if branch.depth > 0 { choices[branch.depth - 1] = branch.choice }
 
     if branch.depth < @loads.size {
       if @might_beat(best, branch.tally, remaining[branch.depth]) { @extend(branch, edit pending) }
-    } else if branch.tally.score(@allowance) < best {
-      best = branch.tally.score(@allowance)
+    } else if branch.tally.score(@allowances) < best {
+      best = branch.tally.score(@allowances)
       better = Layout { choices, tally: branch.tally }
       steps += choices.size
     }
@@ -41,25 +49,29 @@ pub fn Puzzle.solve(self, to_beat: Score, max_steps: Int) -> Outcome {
 }
 
 // Returns false only if no way to decide the remaining current could beat `best`.
-fn Puzzle.might_beat(self, best: Score, tally: Tally, remaining: F64) -> Bool {
-  smallest = @loads[@loads.size - 1]
+fn Puzzle.might_beat(self, best: Score<n>, tally: Tally<n>, remaining: [F64; n]) -> Bool {
+  smallest = @loads[@loads.size - 1].current
   var room = 0.0
   for gap in (@ratings - tally.totals).phases {
     if gap >= smallest { room += gap }
   }
 
-  placeable = min(remaining, room)
-  unplaced = max(tally.unplaced + (remaining - placeable), @allowance)
-  if unplaced != best.unplaced { return unplaced < best.unplaced }
+  // `needed` is what it has to place to leave out no more than `best` does, of the ranks so far.
+  var needed = 0.0
+  for rank in 0..n {
+    shortfall = remaining[rank] - min(remaining[rank], room - needed)
+    unplaced = max(tally.unplaced[rank] + shortfall, @allowances[rank])
+    if unplaced != best.unplaced[rank] { return unplaced < best.unplaced[rank] }
 
-  // Even if that current could be poured in like water, the lightest phase would rise no higher.
+    needed += max(remaining[rank] - (unplaced - tally.unplaced[rank]), 0.0)
+  }
+
+  // Even if the current could be poured in like water, the lightest phase would rise no higher.
+  placeable = min(remaining.sum(), room)
   totals = tally.totals
   mean = (totals.sum() + placeable) / 3.0
   lighter_pair = (totals.sum() - totals.highest() + placeable) / 2.0
   lightest = min(min(totals.lowest() + placeable, lighter_pair), min(mean, @ratings.lowest()))
-
-  // It has to place this much to leave out no more than `best` does.
-  needed = remaining - (best.unplaced - tally.unplaced)
   heaviest = max(totals.highest(), (totals.sum() + needed) / 3.0)
   max(heaviest - lightest, 0.0) < best.spread
 }
@@ -69,7 +81,7 @@ fn Puzzle.might_beat(self, best: Score, tally: Tally, remaining: F64) -> Bool {
 // Layouts that differ only by swapping two equal loads, or two phases that are alike, have the same
 // score. So it skips any choice that such a swap would turn into an earlier one, where unplaced
 // counts as the last.
-fn Puzzle.extend(self, branch: Branch, edit pending: List<Branch>) {
+fn Puzzle.extend(self, branch: Branch<n>, edit pending: List<Branch<n>>) {
   load = @loads[branch.depth]
   depth = branch.depth + 1
   pending.push(Branch { depth, choice: none, tally: branch.tally.plus(load, none) })

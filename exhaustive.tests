@@ -1,32 +1,33 @@
 import random
+import ./helpers { loads_of }
 
-const anything = Score { unplaced: 1e9, spread: 0.0 }
+const anything = Score { unplaced: [1e9], spread: 0.0 }
 
-fn puzzle_of(loads: [F64], start: Tally = Tally {}) -> Puzzle {
+fn puzzle_of(loads: [Load], start: Tally<1> = Tally {}) -> Puzzle<1> {
   Puzzle { loads, start, ratings: Currents {} + 16 }
 }
 
 test "loads are fitted around the ones that are already there" {
-  start = Tally { totals: Currents { phases: [9.0, 4.0, 7.0] } }
-  outcome = puzzle_of([5.0, 2.0], start).solve(anything, 1000)
+  start = Tally<1> { totals: Currents { phases: [9.0, 4.0, 7.0] } }
+  outcome = puzzle_of(loads_of([5.0, 2.0]), start).solve(anything, 1000)
   expect outcome.is_finished and outcome.better?.choices == [1, 2]
 }
 
 test "a layout that only ties isn't reported" {
-  outcome = puzzle_of([5.0, 5.0, 4.0]).solve(Score { unplaced: 0.0, spread: 1.0 }, 1000)
+  outcome = puzzle_of(loads_of([5.0, 5.0, 4.0])).solve(Score { unplaced: [0.0], spread: 1.0 }, 1000)
   expect outcome.is_finished and outcome.better is none
 }
 
 test "a search that runs out of steps says so" {
-  expect not puzzle_of([5.0, 4.0, 3.0, 2.0]).solve(anything, 7).is_finished
+  expect not puzzle_of(loads_of([5.0, 4.0, 3.0, 2.0])).solve(anything, 7).is_finished
 }
 
 // The model. It tries all four places for each load.
-fn best_from(tally: Tally, loads: [F64], ratings: Currents) -> Score {
+fn best_from<n>(tally: Tally<n>, loads: [Load], ratings: Currents) -> Score<n> {
   load = loads.first() else return tally.score()
   var best = best_from(tally.plus(load, none), loads[1..], ratings)
   for index in 0..3 {
-    if tally.totals.phases[index] + load <= ratings.phases[index] {
+    if tally.totals.phases[index] + load.current <= ratings.phases[index] {
       best = min(best, best_from(tally.plus(load, index), loads[1..], ratings))
     }
   }
@@ -39,10 +40,10 @@ fn best_from(tally: Tally, loads: [F64], ratings: Currents) -> Score {
 test "a puzzle with a start gets the model's score, however narrowly that beats its rival" {
   var rng = random.new(1)
   for _ in 0..2000 {
-    loads = List.filled_by(rng.below(7), _ => F64(rng.below(7))).sorted().reversed()
-    var start = Tally { unplaced: F64(rng.below(3)) }, ratings = Currents {}
+    loads = loads_of(List.filled_by(rng.below(7), _ => F64(rng.below(7))).sorted().reversed())
+    var start = Tally { unplaced: [F64(rng.below(3))] }, ratings = Currents {}
     for index in 0..3 {
-      start = start.plus(F64(2 * rng.below(4)), index)
+      start = start.plus(Load { current: F64(2 * rng.below(4)) }, index)
       ratings += Currents.on(index, F64(6 + 4 * rng.below(3)))
     }
 
@@ -63,8 +64,8 @@ test "a puzzle with a start gets the model's score, however narrowly that beats 
 }
 
 // The model. It returns none if every layout leaves out more than the allowance.
-fn least_spread(tally: Tally, loads: [F64], ratings: Currents, allowance: F64) -> F64? {
-  if tally.unplaced > allowance or not tally.totals.is_within(ratings) { return none }
+fn least_spread(tally: Tally<1>, loads: [Load], ratings: Currents, allowance: F64) -> F64? {
+  if tally.unplaced[0] > allowance or not tally.totals.is_within(ratings) { return none }
 
   load = loads.first() else return tally.totals.spread()
   choices: List<PhaseIndex?> = [0, 1, 2, none]
@@ -78,16 +79,41 @@ fn least_spread(tally: Tally, loads: [F64], ratings: Currents, allowance: F64) -
 test "within its allowance, a puzzle gets the most even layout" {
   var rng = random.new(1)
   for _ in 0..1000 {
-    loads = List.filled_by(rng.below(7), _ => F64(rng.below(9))).sorted().reversed()
+    loads = loads_of(List.filled_by(rng.below(7), _ => F64(rng.below(9))).sorted().reversed())
     var ratings = Currents {}
     for index in 0..3 { ratings += Currents.on(index, F64(4 + 3 * rng.below(3))) }
 
-    allowance = best_from(Tally {}, loads, ratings).unplaced + F64(rng.below(5))
+    allowance = best_from(Tally<1> {}, loads, ratings).unplaced[0] + F64(rng.below(5))
     spread = least_spread(Tally {}, loads, ratings, allowance) else panic("the best is allowed")
-    puzzle = Puzzle { loads, start: Tally {}, ratings, allowance }
-    outcome = puzzle.solve(Score { unplaced: allowance, spread: spread + 1.0 }, 1_000_000)
+    puzzle = Puzzle { loads, start: Tally {}, ratings, allowances: [allowance] }
+    outcome = puzzle.solve(Score { unplaced: [allowance], spread: spread + 1.0 }, 1_000_000)
     layout = outcome.better else panic("it found nothing")
-    expect layout.tally.unplaced <= allowance and layout.tally.totals.spread() == spread
-    expect puzzle.solve(Score { unplaced: allowance, spread }, 1_000_000).better is none
+    expect layout.tally.unplaced[0] <= allowance and layout.tally.totals.spread() == spread
+    expect puzzle.solve(Score { unplaced: [allowance], spread }, 1_000_000).better is none
+  }
+}
+
+test "with several ranks, a puzzle gets the model's score" {
+  var rng = random.new(1)
+  for _ in 0..1000 {
+    loads = List
+      .filled_by(rng.below(7), _ => Load { current: F64(rng.below(7)), rank: rng.below(3) })
+      .sorted_by(load => (-load.current, load.rank))
+    var start = Tally<3> {}, ratings = Currents {}
+    for index in 0..3 {
+      start = start.plus(Load { current: F64(rng.below(3)) }, index)
+      ratings += Currents.on(index, F64(2 + 3 * rng.below(3)))
+    }
+
+    puzzle = Puzzle { loads, start, ratings }
+    best = best_from(start, loads, ratings)
+    for rival in [
+      Score { ..best, unplaced: [1e9; 3] },
+      Score { ..best, spread: best.spread + 1.0 },
+    ] {
+      expect puzzle.solve(rival, 1_000_000).better?.tally.score() == best
+    }
+
+    expect puzzle.solve(best, 1_000_000).better is none
   }
 }

@@ -1,3 +1,4 @@
+import ./layouts { Load }
 import ./plans { Device }
 import ./priorities { Priority }
 import ./units { Current }
@@ -10,5 +11,7 @@ pub fn ranked(loads: [(Current, Priority?)]) -> List<Device> {
   devices_of(loads.map(load => load.0))
     .map(device => { Device { ..device, priority: loads[device.id].1 } })
 }
+
+pub fn loads_of(currents: [F64]) -> List<Load> { currents.map(current => Load { current }) }
 
 pub fn ids(devices: [Device]) -> List<Int> { devices.map(device => Int(device.id)) }

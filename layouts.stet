@@ -1,42 +1,67 @@
 // A candidate answer in the search, and how two of them compare.
+//
+// `n` is how many ranks of priority are told apart. A search that has only one doesn't pay for ten.
 import ./currents { Currents }
 import ./plans { PhaseIndex }
+import ./priorities { Rank }
 
-// Lower is better. Leaving out less current comes first, and then the gap between the heaviest
-// phase and the lightest.
-pub data Score { unplaced: F64, spread: F64 }
+// A device as the search sees it. Its rank is below the search's `n`.
+pub data Load { current: F64, rank: Rank = 0 }
+
+// Lower is better. Leaving out less current of each rank in turn comes first, and then the gap
+// between the heaviest phase and the lightest.
+pub data Score<n> { unplaced: [F64; n], spread: F64 }
 pub Score is Ordered
 
 // Where the current has gone so far.
-pub data Tally { totals: Currents = Currents {}, unplaced: F64 = 0.0 }
+pub data Tally<n> { totals: Currents = Currents {}, unplaced: [F64; n] = [0.0; n] }
 
 // Counts a load on a phase, or as unplaced if the choice is none.
-pub fn Tally.plus(self, load: F64, choice: PhaseIndex?) -> Tally {
-  match choice {
-    some(index) => Tally { ..self, totals: @totals + Currents.on(index, load) }
-    none => Tally { ..self, unplaced: @unplaced + load }
+pub fn Tally.plus(self, load: Load, choice: PhaseIndex?) -> Tally<n> {
+  if choice is some(index) {
+    return Tally { totals: @totals + Currents.on(index, load.current), unplaced: @unplaced }
   }
+
+  var unplaced = @unplaced
+  unplaced[if n == 1 { 0 } else { load.rank }] += load.current
+  Tally { totals: @totals, unplaced }
 }
 
-// Leaving out less than `allowance` scores no better than leaving out that much.
-pub fn Tally.score(self, allowance: F64 = 0.0) -> Score {
-  Score { unplaced: max(@unplaced, allowance), spread: @totals.spread() }
+pub fn Tally.minus(self, load: Load, choice: PhaseIndex?) -> Tally<n> {
+  @plus(Load { ..load, current: -load.current }, choice)
+}
+
+// Leaving out less of a rank than its allowance scores no better than leaving out that much.
+pub fn Tally.score(self, allowances: [F64; n] = [0.0; n]) -> Score<n> {
+  var unplaced = @unplaced
+  for rank in 0..n { unplaced[rank] = max(unplaced[rank], allowances[rank]) }
+  Score { unplaced, spread: @totals.spread() }
 }
 
 // A choice for each of a list's first loads, and what those add up to.
-pub data Layout { choices: List<PhaseIndex?> = [], tally: Tally = Tally {} }
+pub data Layout<n> { choices: List<PhaseIndex?> = [], tally: Tally<n> = Tally {} }
 
-// Puts each load that has no choice yet on the lightest phase that has room for it.
-pub fn Layout.filled(take self, loads: [F64], ratings: Currents) -> Layout {
+// Places each load that has no choice yet, starting with the most important.
+pub fn Layout.filled(take self, loads: [Load], ratings: Currents) -> Layout<n> {
   var layout = self
-  for load in loads[layout.choices.size..] {
-    totals = layout.tally.totals
-    choice: PhaseIndex? = totals.lightest_first()
-      .first_where(index => { (totals + Currents.on(index, load)).is_within(ratings) })
-
-    layout.choices.push(choice)
-    layout.tally = layout.tally.plus(load, choice)
+  first = layout.choices.size
+  layout.choices.grow_to(loads.size, none)
+  for rank in 0..n {
+    for at in first..loads.size {
+      if loads[at].rank == rank { layout.place(at, loads[at], ratings) }
+    }
   }
 
   layout
+}
+
+// Counts a new load, on the lightest phase that has room for it if there is one.
+pub fn Layout.place(edit self, at: Size, load: Load, ratings: Currents) {
+  totals = @tally.totals
+  choice: PhaseIndex? = totals.lightest_first().first_where(index => {
+    (totals + Currents.on(index, load.current)).is_within(ratings)
+  })
+
+  @choices[at] = choice
+  @tally = @tally.plus(load, choice)
 }

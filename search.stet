@@ -2,7 +2,7 @@
 import random
 import ./currents { Currents, exact_limit, nanoamperes }
 import ./exhaustive { Puzzle }
-import ./layouts { Layout, Score, Tally }
+import ./layouts { Layout, Load, Score, Tally }
 import ./plans { Device, PhaseIndex, Ratings }
 
 // How many steps a search may take, since trying every layout of a large inventory would never end.
@@ -18,28 +18,36 @@ const max_margin = 1_000_000.0
 pub data Proposal { choices: List<PhaseIndex?>, is_best: Bool }
 
 // The loads are in order, largest first, since small ones can fill the gaps that are left.
-type Search { loads: List<F64>, ratings: Currents, best: Layout, is_best: Bool = false }
+type Search<n> { loads: List<Load>, ratings: Currents, best: Layout<n>, is_best: Bool = false }
 
 pub fn propose(devices: [Device], ratings: Ratings, effort: Size = default_effort) -> Proposal {
   var order = List.filled_by(devices.size, at => at)
   order.retain(at => ratings.any(rating => devices[at].current <= rating))
   order.sort_by_int(at => -devices[at].current.units)
 
-  var search = Search(order.map(at => nanoamperes(devices[at].current)), Currents.of(ratings))
+  loads = order.map(at => Load { current: nanoamperes(devices[at].current) })
+  var search = Search<1>.new(loads, Currents.of(ratings))
   search.settle_largest(effort / 2)
-  if search.is_best { search.even_out_ties(effort / 2) } else { search.rework_groups(effort / 2) }
+  if search.is_best {
+    even_out_ties(edit search, effort / 2)
+  } else {
+    search.rework_groups(effort / 2)
+  }
 
   var choices = List<PhaseIndex?>.filled(devices.size, none)
-  for rank, at in order { choices[at] = search.best.choices[rank] }
-  Proposal { choices, is_best: search.is_best and search.loads.sum() < exact_limit }
+  for position, at in order { choices[at] = search.best.choices[position] }
+  Proposal {
+    choices,
+    is_best: search.is_best and search.loads.sum(load => load.current) < exact_limit,
+  }
 }
 
-fn Search.new(take loads: List<F64>, ratings: Currents) -> Search {
-  best = Layout {}.filled(loads, ratings)
+fn Search.new(take loads: List<Load>, ratings: Currents) -> Search<n> {
+  best = Layout<n> {}.filled(loads, ratings)
   Search { loads, ratings, best }
 }
 
-fn Search.consider(edit self, take layout: Layout) {
+fn Search.consider(edit self, take layout: Layout<n>) {
   if layout.tally.score() < @best.tally.score() { @best = layout }
 }
 
@@ -52,9 +60,9 @@ fn Search.settle_largest(edit self, max_steps: Int) {
     decreases max_steps - steps
 
     count = min(count + 1 + count / 2, @loads.size)
-    puzzle = Puzzle { loads: @loads[..count], start: Tally {}, ratings: @ratings }
+    puzzle = Puzzle { loads: @loads[..count], start: Tally<n> {}, ratings: @ratings }
     is_whole = count == @loads.size
-    rival = if is_whole { @best } else { Layout {}.filled(puzzle.loads, @ratings) }
+    rival = if is_whole { @best } else { Layout<n> {}.filled(puzzle.loads, @ratings) }
 
     outcome = puzzle.solve(rival.tally.score(), max_steps - steps)
     if outcome.better is some(layout) { @consider(layout.filled(@loads, @ratings)) }
@@ -66,17 +74,18 @@ fn Search.settle_largest(edit self, max_steps: Int) {
 // Each rating's current was rounded, so two layouts that leave out the same load can differ by some
 // nanoamperes, and that mustn't count for more than evenness. Once the least that can be left out
 // is known, this finds the most even layout that's within a millionth of it.
-fn Search.even_out_ties(edit self, max_steps: Int) {
-  least = @best.tally.unplaced
+fn even_out_ties(edit search: Search<1>, max_steps: Int) {
+  [least] = search.best.tally.unplaced
   margin = min(least / 1_000_000.0, max_margin).floor()
   if margin == 0.0 { return }
 
   // A gap that's within the margin is a tie too, and ruling those out could take every step.
-  to_beat = Score { unplaced: least + margin, spread: @best.tally.totals.spread() - margin }
-  puzzle = Puzzle { loads: @loads, start: Tally {}, ratings: @ratings, allowance: least + margin }
+  allowances = [least + margin]
+  to_beat = Score { unplaced: allowances, spread: search.best.tally.totals.spread() - margin }
+  puzzle = Puzzle { loads: search.loads, start: Tally<1> {}, ratings: search.ratings, allowances }
   outcome = puzzle.solve(to_beat, max_steps)
-  if outcome.better is some(layout) { @best = layout }
-  @is_best = outcome.is_finished
+  if outcome.better is some(layout) { search.best = layout }
+  search.is_best = outcome.is_finished
 }
 
 // Lifts out a random group of loads and puts them back in the best way, again and again. The seed
@@ -91,7 +100,7 @@ fn Search.rework_groups(edit self, max_steps: Int) {
     group.dedup()
 
     var start = @best.tally
-    for at in group { start = start.plus(-@loads[at], @best.choices[at]) }
+    for at in group { start = start.minus(@loads[at], @best.choices[at]) }
 
     loads = group.map(at => @loads[at])
     puzzle = Puzzle { loads, start, ratings: @ratings }
@@ -101,7 +110,7 @@ fn Search.rework_groups(edit self, max_steps: Int) {
       @best.tally = layout.tally
     }
 
-    @is_best = @best.tally.score() == Score { unplaced: 0.0, spread: 0.0 }
+    @is_best = @best.tally.score() == Tally<n> {}.score()
     steps += outcome.steps
   }
 }

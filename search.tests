@@ -1,5 +1,5 @@
 import random
-import ./helpers { devices_of }
+import ./helpers { devices_of, loads_of }
 import ./plans { Plan, assemble }
 import ./units { Amperes, Current }
 
@@ -118,14 +118,14 @@ test "devices that exactly fill the supply are all placed" {
 
 test "reworking groups evens out what largest first leaves, and keeps its tally true" {
   var rng = random.new(each(0..3))
-  loads = List.filled_by(100, _ => F64(rng.between(50_000, 100_000))).sorted().reversed()
-  var search = Search(loads, Currents {} + 1e9)
+  loads = loads_of(List.filled_by(100, _ => F64(rng.between(50_000, 100_000))).sorted().reversed())
+  var search = Search<1>.new(loads, Currents {} + 1e9)
   expect search.best.tally.totals.spread() > 10_000.0
 
   search.rework_groups(500_000)
   expect search.best.tally.totals.spread() < 100.0
 
-  var recounted = Tally {}
+  var recounted = Tally<1> {}
   for at, load in loads { recounted = recounted.plus(load, search.best.choices[at]) }
   expect recounted == search.best.tally
 }
@@ -133,15 +133,15 @@ test "reworking groups evens out what largest first leaves, and keeps its tally 
 test "reworking groups on a supply that's too small keeps its tally true" (seed: u64) {
   var rng = random.new(seed)
   sizes = List.filled_by(5, _ => F64(rng.between(1, 100)))
-  loads = List.filled_by(60, _ => sizes[rng.below(5)]).sorted().reversed()
+  loads = loads_of(List.filled_by(60, _ => sizes[rng.below(5)]).sorted().reversed())
   ratings = Currents { phases: [500.0, 500.0, 333.0] }
-  var search = Search(loads, ratings)
+  var search = Search<1>.new(loads, ratings)
   first = search.best.tally.score()
 
   search.rework_groups(10_000)
   expect search.best.tally.score() <= first and search.best.tally.totals.is_within(ratings)
 
-  var recounted = Tally {}
+  var recounted = Tally<1> {}
   for at, load in loads { recounted = recounted.plus(load, search.best.choices[at]) }
   expect recounted == search.best.tally
 }
