@@ -1,15 +1,18 @@
 // Finds the best layout of some loads by branch and bound.
 import ./currents { Currents }
-import ./layouts { Layout, Load, Score, Tally }
+import ./layouts { Goal, Layout, Load, Score, Tally, passes_over }
 import ./plans { PhaseIndex }
 
 // The loads are in order, largest first. They're added to `start`, which counts any others.
-// Layouts that leave out no more of a rank than its allowance are tied on that rank.
 pub data Puzzle<n> {
   loads: [Load],
   start: Tally<n>,
   ratings: Currents,
-  allowances: [F64; n] = [0.0; n],
+  goal: Goal<n> = Goal {},
+
+  // An allowance can be enough for a whole load, if that's tiny. This rules out spending it on one
+  // that a less important load could make way for. It's only for a puzzle that has every load.
+  is_strict: Bool = false,
 }
 
 // If the search finished, no layout is better than `better`, or than the score to beat if it's
@@ -38,10 +41,12 @@ pub fn Puzzle.solve(self, to_beat: Score<n>, max_steps: Int) -> Outcome<n> {
 
     if branch.depth < @loads.size {
       if @might_beat(best, branch.tally, remaining[branch.depth]) { @extend(branch, edit pending) }
-    } else if branch.tally.score(@allowances) < best {
-      best = branch.tally.score(@allowances)
-      better = Layout { choices, tally: branch.tally }
+    } else if branch.tally.score(@goal) < best {
       steps += choices.size
+      if @is_strict and passes_over(@loads, choices, @ratings) { continue }
+
+      best = branch.tally.score(@goal)
+      better = Layout { choices, tally: branch.tally }
     }
   }
 
@@ -60,7 +65,7 @@ fn Puzzle.might_beat(self, best: Score<n>, tally: Tally<n>, remaining: [F64; n])
   var needed = 0.0
   for rank in 0..n {
     shortfall = remaining[rank] - min(remaining[rank], room - needed)
-    unplaced = max(tally.unplaced[rank] + shortfall, @allowances[rank])
+    unplaced = max(tally.unplaced[rank] + shortfall, @goal.allowances[rank])
     if unplaced != best.unplaced[rank] { return unplaced < best.unplaced[rank] }
 
     needed += max(remaining[rank] - (unplaced - tally.unplaced[rank]), 0.0)

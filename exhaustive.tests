@@ -85,7 +85,7 @@ test "within its allowance, a puzzle gets the most even layout" {
 
     allowance = best_from(Tally<1> {}, loads, ratings).unplaced[0] + F64(rng.below(5))
     spread = least_spread(Tally {}, loads, ratings, allowance) else panic("the best is allowed")
-    puzzle = Puzzle { loads, start: Tally {}, ratings, allowances: [allowance] }
+    puzzle = Puzzle { loads, start: Tally {}, ratings, goal: Goal { allowances: [allowance] } }
     outcome = puzzle.solve(Score { unplaced: [allowance], spread: spread + 1.0 }, 1_000_000)
     layout = outcome.better else panic("it found nothing")
     expect layout.tally.unplaced[0] <= allowance and layout.tally.totals.spread() == spread

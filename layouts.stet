@@ -3,7 +3,7 @@
 // `n` is how many ranks of priority are told apart. A search that has only one doesn't pay for ten.
 import ./currents { Currents }
 import ./plans { PhaseIndex }
-import ./priorities { Rank }
+import ./priorities { Rank, rank_count }
 
 // A device as the search sees it. Its rank is below the search's `n`.
 pub data Load { current: F64, rank: Rank = 0 }
@@ -32,10 +32,12 @@ pub fn Tally.minus(self, load: Load, choice: PhaseIndex?) -> Tally<n> {
 }
 
 // Leaving out less of a rank than its allowance scores no better than leaving out that much.
-pub fn Tally.score(self, allowances: [F64; n] = [0.0; n]) -> Score<n> {
+pub data Goal<n> { allowances: [F64; n] = [0.0; n], minds_evenness: Bool = true }
+
+pub fn Tally.score(self, goal: Goal<n> = Goal {}) -> Score<n> {
   var unplaced = @unplaced
-  for rank in 0..n { unplaced[rank] = max(unplaced[rank], allowances[rank]) }
-  Score { unplaced, spread: @totals.spread() }
+  for rank in 0..n { unplaced[rank] = max(unplaced[rank], goal.allowances[rank]) }
+  Score { unplaced, spread: if goal.minds_evenness { @totals.spread() } else { 0.0 } }
 }
 
 // A choice for each of a list's first loads, and what those add up to.
@@ -64,4 +66,23 @@ pub fn Layout.place(edit self, at: Size, load: Load, ratings: Currents) {
 
   @choices[at] = choice
   @tally = @tally.plus(load, choice)
+}
+
+// Says whether an unplaced load would fit on a phase if the less important ones were taken off it.
+pub fn passes_over(loads: [Load], choices: [PhaseIndex?], ratings: Currents) -> Bool {
+  var placed = [Currents {}; rank_count], smallest_unplaced = [F64.infinity(); rank_count]
+  for at, load in loads {
+    match choices[at] {
+      some(index) => placed[load.rank] += Currents.on(index, load.current)
+      none => smallest_unplaced[load.rank] = min(smallest_unplaced[load.rank], load.current)
+    }
+  }
+
+  var room = ratings
+  for rank in 0..rank_count {
+    room -= placed[rank]
+    if smallest_unplaced[rank] <= room.highest() { return true }
+  }
+
+  false
 }

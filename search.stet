@@ -1,9 +1,12 @@
 // Looks for the best phase for each device. It only proposes, and plans.assemble decides.
+part triage
+
 import random
 import ./currents { Currents, exact_limit, nanoamperes }
 import ./exhaustive { Puzzle }
-import ./layouts { Layout, Load, Score, Tally }
+import ./layouts { Goal, Layout, Load, Score, Tally, passes_over }
 import ./plans { Device, PhaseIndex, Ratings }
+import ./priorities { Rank, rank_count, rank_of }
 
 // How many steps a search may take, since trying every layout of a large inventory would never end.
 pub const default_effort = 4_000_000
@@ -18,28 +21,44 @@ const max_margin = 1_000_000.0
 pub data Proposal { choices: List<PhaseIndex?>, is_best: Bool }
 
 // The loads are in order, largest first, since small ones can fill the gaps that are left.
-type Search<n> { loads: List<Load>, ratings: Currents, best: Layout<n>, is_best: Bool = false }
+type Search<n> {
+  loads: List<Load>,
+  ratings: Currents,
+  best: Layout<n>,
+  goal: Goal<n> = Goal {},
+  is_best: Bool = false,
+}
 
 pub fn propose(devices: [Device], ratings: Ratings, effort: Size = default_effort) -> Proposal {
   var order = List.filled_by(devices.size, at => at)
   order.retain(at => ratings.any(rating => devices[at].current <= rating))
+  is_mixed = order.any(at => devices[at].priority != devices[order[0]].priority)
+  if is_mixed { order.sort_by_int(at => rank_of(devices[at].priority)) }
   order.sort_by_int(at => -devices[at].current.units)
 
-  loads = order.map(at => Load { current: nanoamperes(devices[at].current) })
-  var search = Search<1>.new(loads, Currents.of(ratings))
-  search.settle_largest(effort / 2)
-  if search.is_best {
-    even_out_ties(edit search, effort / 2)
+  loads = order.map(at => Load {
+    current: nanoamperes(devices[at].current),
+    rank: if is_mixed { rank_of(devices[at].priority) } else { 0 },
+  })
+
+  is_exact = loads.sum(load => load.current) < exact_limit
+  found = if is_mixed {
+    by_priority(loads, Currents.of(ratings), effort)
   } else {
-    search.rework_groups(effort / 2)
+    as_equals(loads, Currents.of(ratings), effort)
   }
 
   var choices = List<PhaseIndex?>.filled(devices.size, none)
-  for position, at in order { choices[at] = search.best.choices[position] }
-  Proposal {
-    choices,
-    is_best: search.is_best and search.loads.sum(load => load.current) < exact_limit,
-  }
+  for position, at in order { choices[at] = found.choices[position] }
+  Proposal { choices, is_best: found.is_best and is_exact }
+}
+
+// The loads all have rank 0.
+fn as_equals(take loads: List<Load>, ratings: Currents, effort: Size) -> Proposal {
+  var search = Search<1>.new(loads, ratings)
+  _ = search.improve(effort)
+  if search.is_best { even_out_ties(edit search, effort / 2) }
+  Proposal { choices: take search.best.choices, is_best: search.is_best }
 }
 
 fn Search.new(take loads: List<Load>, ratings: Currents) -> Search<n> {
@@ -47,42 +66,69 @@ fn Search.new(take loads: List<Load>, ratings: Currents) -> Search<n> {
   Search { loads, ratings, best }
 }
 
+fn Search.score(self) -> Score<n> { @best.tally.score(@goal) }
+
 fn Search.consider(edit self, take layout: Layout<n>) {
-  if layout.tally.score() < @best.tally.score() { @best = layout }
+  if layout.tally.score(@goal) >= @score() { return }
+  if n == 1 or not passes_over(@loads, layout.choices, @ratings) { @best = layout }
+}
+
+// Returns the steps that it took, as the two ways of searching below do.
+fn Search.improve(edit self, effort: Int) -> Int {
+  steps = @settle_largest(effort / 2)
+  steps + @rework_groups(effort / 2)
 }
 
 // Finds the best layout of the few largest loads and fills in the rest, and then does the same with
 // more and more of them. A search of all the loads at once would spend its steps on the smallest,
 // and never go back to a large one that was badly placed.
-fn Search.settle_largest(edit self, max_steps: Int) {
+fn Search.settle_largest(edit self, max_steps: Int) -> Int {
   var count = 0, steps = 0
   while not @is_best and steps < max_steps {
     decreases max_steps - steps
 
     count = min(count + 1 + count / 2, @loads.size)
-    puzzle = Puzzle { loads: @loads[..count], start: Tally<n> {}, ratings: @ratings }
     is_whole = count == @loads.size
+    puzzle = Puzzle {
+      loads: @loads[..count],
+      start: Tally<n> {},
+      ratings: @ratings,
+      goal: @goal,
+      is_strict: is_whole and n > 1,
+    }
+
     rival = if is_whole { @best } else { Layout<n> {}.filled(puzzle.loads, @ratings) }
 
-    outcome = puzzle.solve(rival.tally.score(), max_steps - steps)
+    outcome = puzzle.solve(rival.tally.score(@goal), max_steps - steps)
     if outcome.better is some(layout) { @consider(layout.filled(@loads, @ratings)) }
     @is_best = is_whole and outcome.is_finished
     steps += outcome.steps + @loads.size
   }
+
+  steps
 }
+
+// How much more than the least can be left out, and still count as only rounding.
+fn margin_for(least: F64) -> F64 { min(least / 1_000_000.0, max_margin).floor() }
 
 // Each rating's current was rounded, so two layouts that leave out the same load can differ by some
 // nanoamperes, and that mustn't count for more than evenness. Once the least that can be left out
 // is known, this finds the most even layout that's within a millionth of it.
 fn even_out_ties(edit search: Search<1>, max_steps: Int) {
   [least] = search.best.tally.unplaced
-  margin = min(least / 1_000_000.0, max_margin).floor()
+  margin = margin_for(least)
   if margin == 0.0 { return }
 
   // A gap that's within the margin is a tie too, and ruling those out could take every step.
   allowances = [least + margin]
   to_beat = Score { unplaced: allowances, spread: search.best.tally.totals.spread() - margin }
-  puzzle = Puzzle { loads: search.loads, start: Tally<1> {}, ratings: search.ratings, allowances }
+  puzzle = Puzzle {
+    loads: search.loads,
+    start: Tally<1> {},
+    ratings: search.ratings,
+    goal: Goal { allowances },
+  }
+
   outcome = puzzle.solve(to_beat, max_steps)
   if outcome.better is some(layout) { search.best = layout }
   search.is_best = outcome.is_finished
@@ -90,7 +136,7 @@ fn even_out_ties(edit search: Search<1>, max_steps: Int) {
 
 // Lifts out a random group of loads and puts them back in the best way, again and again. The seed
 // is fixed, so that the same inventory always gets the same plan.
-fn Search.rework_groups(edit self, max_steps: Int) {
+fn Search.rework_groups(edit self, max_steps: Int) -> Int {
   var rng = random.new(0), steps = 0
   while not @is_best and steps < max_steps {
     decreases max_steps - steps
@@ -103,14 +149,16 @@ fn Search.rework_groups(edit self, max_steps: Int) {
     for at in group { start = start.minus(@loads[at], @best.choices[at]) }
 
     loads = group.map(at => @loads[at])
-    puzzle = Puzzle { loads, start, ratings: @ratings }
-    outcome = puzzle.solve(@best.tally.score(), max_steps - steps)
+    puzzle = Puzzle { loads, start, ratings: @ratings, goal: @goal }
+    outcome = puzzle.solve(@score(), max_steps - steps)
     if outcome.better is some(layout) {
       for member, at in group { @best.choices[at] = layout.choices[member] }
       @best.tally = layout.tally
     }
 
-    @is_best = @best.tally.score() == Tally<n> {}.score()
+    @is_best = @score() == Tally<n> {}.score(@goal)
     steps += outcome.steps
   }
+
+  steps
 }

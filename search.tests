@@ -122,7 +122,7 @@ test "reworking groups evens out what largest first leaves, and keeps its tally 
   var search = Search<1>.new(loads, Currents {} + 1e9)
   expect search.best.tally.totals.spread() > 10_000.0
 
-  search.rework_groups(500_000)
+  _ = search.rework_groups(500_000)
   expect search.best.tally.totals.spread() < 100.0
 
   var recounted = Tally<1> {}
@@ -138,7 +138,7 @@ test "reworking groups on a supply that's too small keeps its tally true" (seed:
   var search = Search<1>.new(loads, ratings)
   first = search.best.tally.score()
 
-  search.rework_groups(10_000)
+  _ = search.rework_groups(10_000)
   expect search.best.tally.score() <= first and search.best.tally.totals.is_within(ratings)
 
   var recounted = Tally<1> {}

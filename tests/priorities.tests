@@ -1,5 +1,6 @@
 // Plans for inventories whose devices have priorities.
 import phases { Amperes, Current, Device, Inventory, Plan, Priority, Subtotal }
+import random
 
 data Load { amps: Current, level: Priority? = none }
 Load is phases.Rated { amps as :amperes, level as :priority }
@@ -108,4 +109,142 @@ test "thirty exit lights are kept among three hundred heaters, at any effort" {
   inventory.add(List.filled(30, Load { amps: 0.5 }), priority: 1)
   plan = inventory.plan([100, 100, 100], each(0, phases.default_effort))
   expect rows(plan)[0] == (1, 30, 15, 0, 0)
+}
+
+test "important devices move between phases to make room for others" {
+  plan = inventory_of([(5, 1), (5, 1), (5, 1), (16, 2), (16, 2)]).plan([16, 16, 16])
+  expect plan.unplaced.is_empty() and totals(plan) == [15, 16, 16]
+}
+
+test "no amount of less important load is worth more than a little that's important" {
+  plan = inventory_of([(6, 1), (5, 1), (4, 1), (1, 2)]).plan([10, 0, 0])
+  expect ids(plan.phases[0].devices) == [0, 2] and ids(plan.unplaced) == [1, 3]
+}
+
+data Heater { power: Int }
+Heater is phases.Rated { power as :watts_at(1) }
+
+test "a nanoampere of rounding isn't worth a less important lamp" {
+  powers = [3500, 3500, 2500, 2000, 2000, 1500, 500]
+  var inventory = Inventory(230)
+  inventory.add(powers[..6].map(power => Heater { power }), priority: 1)
+  inventory.add([Heater { power: 500 }], priority: 2)
+
+  plan = inventory.plan([20, 20, 20])
+  expect plan.unplaced.map(device => powers[device.id]) == [3500] and plan.is_best
+  expect plan.phases.all(phase => phase.devices.sum(device => powers[device.id]) == 4000)
+}
+
+// The first phase could take the 10 A device if the tiny one were left out, which the margin on the
+// 2,000 A that's left out would cover.
+test "the margin never lets a tiny device be left out for a less important one" {
+  loads: List<(Current, Priority?)> = [(2000, 1), (2000, 1), (0.000_5, 1), (10, 2), (6, 2), (3, 2)]
+  plan = inventory_of(loads).plan([10, 2000, 0])
+  expect ids(plan.phases[0].devices) == [2, 4, 5] and plan.is_best
+}
+
+// One way to place the devices. `carried` is what each priority puts on each phase or leaves out,
+// in nanoamperes, with none as priority 10.
+data Arrangement { carried: [[Int; 4]; 11] = [[0; 4]; 11] }
+
+fn Arrangement.up_to(self, level: Int, phase: Int) -> Int {
+  @carried[..level + 1].sum(row => row[phase])
+}
+
+fn Arrangement.gap(self) -> Int {
+  [a, b, c] = [@up_to(10, 0), @up_to(10, 1), @up_to(10, 2)]
+  max(a, max(b, c)) - min(a, min(b, c))
+}
+
+// Every arrangement that trips no breaker, and leaves no device out for less important ones.
+fn arrangements_of(devices: [Device], limits: [Int]) -> List<Arrangement> {
+  var found = List<Arrangement>()
+  for code in 0..4.pow(devices.size) {
+    var way = Arrangement {}
+    for at, device in devices {
+      way.carried[device.priority else 10][(code >> (2 * at)) & 3] += device.current.units
+    }
+
+    if [0, 1, 2].any(phase => way.up_to(10, phase) > limits[phase]) { continue }
+
+    is_fair = devices.all(device => {
+      ((code >> (2 * device.id)) & 3) < 3 or [0, 1, 2].all(phase => {
+        way.up_to(device.priority else 10, phase) + device.current.units > limits[phase]
+      })
+    })
+
+    if is_fair { found.push(way) }
+  }
+
+  found
+}
+
+// The model. It narrows them down by each priority in turn, and then by evenness.
+fn best_arrangements(devices: [Device], limits: [Int]) -> List<Arrangement> {
+  var ways = arrangements_of(devices, limits)
+  for level in 1..=10 {
+    least = ways.map(way => way.carried[level][3]).min() else never
+    oversized = devices.filter(device => {
+      (device.priority else 10) == level and limits.all(limit => device.current.units > limit)
+    })
+
+    margin = min((least - oversized.sum(device => device.current.units)) / 1_000_000, 1_000_000)
+    ways.retain(way => way.carried[level][3] <= least + margin)
+  }
+
+  smallest = ways.map(way => way.gap()).min() else never
+  ways.filter(way => way.gap() == smallest)
+}
+
+// A few amperes and a few microamperes, so that ties, near ties and tiny devices are all common.
+fn some_current(edit rng: random.Rng, below: Int) -> Current {
+  Amperes.units(1_000_000_000 * rng.below(below) + 1000 * rng.below(2) * rng.below(6))
+}
+
+test "small inventories of mixed priorities get one of the model's plans" {
+  var rng = random.new(each(0..4))
+  for _ in 0..200 {
+    levels = List.filled_by(rng.between(2, 4), _ => Priority.of(rng.between(1, 10)))
+    largest = rng.between(2, 8)
+    inventory = inventory_of(List.filled_by(rng.between(2, 6), _ => {
+      (some_current(edit rng, largest), levels[rng.below(levels.size)])
+    }))
+
+    var ratings = [some_current(edit rng, largest + 1); 3]
+    for edit rating in ratings {
+      if rng.chance(0.5) { rating = some_current(edit rng, largest + 1) }
+    }
+
+    plan = inventory.plan(ratings)
+    expect_the_rules(inventory, plan)
+    expect plan.is_best
+
+    // With one priority, the gap may be over the smallest by the margin. search.tests covers that.
+    contenders = inventory.devices.filter(device => ratings.any(rating => device.current <= rating))
+    if contenders.all(device => device.priority == contenders[0].priority) { continue }
+
+    var way = Arrangement {}
+    for place, devices in plan.phases.map(phase => phase.devices) + [plan.unplaced] {
+      for device in devices {
+        way.carried[device.priority else 10][place] += device.current.units
+      }
+    }
+
+    expect best_arrangements(inventory.devices, ratings.map(rating => rating.units)).has(way)
+  }
+}
+
+test "an inventory with one priority gets the same plan as with none" (
+  amps: List<u8>,
+  amperes: [u8; 3],
+  priority: Priority,
+  effort: u16,
+) {
+  [l1, l2, l3] = amperes
+  ratings: phases.Ratings = [Amperes(l1), Amperes(l2), Amperes(l3)]
+  plain = inventory_of(amps.map(each => (Current(Amperes(each)), none))).plan(ratings, effort)
+  plan = inventory_of(amps.map(each => (Current(Amperes(each)), priority))).plan(ratings, effort)
+  expect plan.phases.map(phase => ids(phase.devices))
+    == plain.phases.map(phase => ids(phase.devices))
+  expect plan.is_best == plain.is_best
 }
