@@ -2,6 +2,7 @@
 // good the plans are at the default effort.
 import random
 import ./models { Batch }
+import ./shows { Show }
 import ./trials { Trial, gigavolt }
 
 type Small = Int where 0 <= it <= 6
@@ -39,4 +40,19 @@ test "the same goes for a search that's stopped between two plans that leave out
 
   for effort in 0..1000 { expect trial.allows(trial.run(effort)) }
   expect trial.run(effort: 1000).is_best
+}
+
+test "a plan of mixed priorities is only called the best if it is" {
+  var rng = random.new(each(0..20))
+  show = Show.shuffled(edit rng, each(12, 41))
+  for effort in [0, 300, 3000, 20_000] { expect show.allows(show.run(effort)) }
+}
+
+test "that holds whichever priority the search is stopped in" {
+  lists: List<List<Int>> = [[5, 5, 4], [7, 4, 3, 3], [3, 2, 2], [1, 1]]
+  ratings = each([9, 9, 9], [12, 9, 4], [13, 13, 13])
+  show = Show { lists, ratings, best: models.best_by_priority(lists, ratings) }
+
+  for effort in 0..3000 by 7 { expect show.allows(show.run(effort)) }
+  expect not show.run(effort: 0).is_best and show.run().is_best
 }

@@ -11,11 +11,34 @@ pub fn score_of(totals: [Int; 3], whole_load: Int) -> Score {
 
 // Lists every set of three totals that the loads can reach, so the ratings have to be small.
 pub fn best_by_totals(loads: [Int], ratings: [Int; 3]) -> Score {
-  require loads.all(load => 0 <= load < 64) and ratings.all(rating => 0 <= rating < 64)
+  (unplaced, gap) = best_by_priority([copy loads], ratings)
+  (unplaced[0], gap)
+}
 
+// The load that's left out of each priority, and then the gap.
+pub type RankedScore = (List<Int>, Int)
+
+// The same, given a list of loads for each priority, most important first. After each list, it
+// forgets the totals that aren't the most that can be placed.
+pub fn best_by_priority(lists: [List<Int>], ratings: [Int; 3]) -> RankedScore {
+  require lists.all(loads => loads.all(load => 0 <= load < 64))
+  require ratings.all(rating => 0 <= rating < 64)
+
+  var fullest: List<[Int; 3]> = [[0, 0, 0]], unplaced = List<Int>()
+  for loads in lists {
+    reached = totals_reached(fullest, loads, ratings)
+    most = reached.map(totals => totals.sum()).max() else never
+    unplaced.push(fullest[0].sum() + loads.sum() - most)
+    fullest = reached.filter(totals => totals.sum() == most)
+  }
+
+  (unplaced, fullest.map(totals => score_of(totals, 0).1).min() else never)
+}
+
+fn totals_reached(starts: [[Int; 3]], loads: [Int], ratings: [Int; 3]) -> List<[Int; 3]> {
   // Bit c of `reached[a][b]` says that the phases can carry a, b and c.
   var reached = List.filled(ratings[0] + 1, List.filled(ratings[1] + 1, u64(0)))
-  reached[0][0] = 1
+  for start in starts { reached[start[0]][start[1]] |= u64(1) << start[2] }
   for load in loads {
     // Going downward, each entry is made from ones that don't have this load yet.
     for a in reverse 0..reached.size {
@@ -28,17 +51,16 @@ pub fn best_by_totals(loads: [Int], ratings: [Int; 3]) -> Score {
     }
   }
 
-  whole_load = loads.sum()
-  var best = score_of([0, 0, 0], whole_load)
+  var found = List<[Int; 3]>()
   for a, row in reached {
     for b, bits in row {
       for c in 0..=ratings[2] {
-        if ((bits >> c) & 1) == 1 { best = min(best, score_of([a, b, c], whole_load)) }
+        if ((bits >> c) & 1) == 1 { found.push([a, b, c]) }
       }
     }
   }
 
-  best
+  found
 }
 
 // Some number of equal devices.
