@@ -9,6 +9,7 @@ pub data Puzzle<n> {
   start: Tally<n>,
   ratings: Currents,
   goal: Goal<n> = Goal {},
+  reserved: F64 = 0.0,  // The phases have to keep this much room between them, if `n` is over 1.
 
   // An allowance can be enough for a whole load, if that's tiny. This rules out spending it on one
   // that a less important load could make way for. It's only for a puzzle that has every load.
@@ -61,6 +62,8 @@ fn Puzzle.might_beat(self, best: Score<n>, tally: Tally<n>, remaining: [F64; n])
     if gap >= smallest { room += gap }
   }
 
+  if n > 1 { room = min(room, @unreserved(tally)) }
+
   // `needed` is what it has to place to leave out no more than `best` does, of the ranks so far.
   var needed = 0.0
   for rank in 0..n {
@@ -91,6 +94,8 @@ fn Puzzle.extend(self, branch: Branch<n>, edit pending: List<Branch<n>>) {
   depth = branch.depth + 1
   pending.push(Branch { depth, choice: none, tally: branch.tally.plus(load, none) })
 
+  if n > 1 and load.current > @unreserved(branch.tally) { return }
+
   is_repeat = branch.depth > 0 and load == @loads[branch.depth - 1]
   earliest = if is_repeat { branch.choice else return } else { 0 }
   for index in reverse branch.tally.totals.lightest_first() {
@@ -100,6 +105,8 @@ fn Puzzle.extend(self, branch: Branch<n>, edit pending: List<Branch<n>>) {
     if tally.totals.is_within(@ratings) { pending.push(Branch { depth, choice: index, tally }) }
   }
 }
+
+fn Puzzle.unreserved(self, tally: Tally<n>) -> F64 { (@ratings - tally.totals).sum() - @reserved }
 
 fn Puzzle.has_earlier_twin(self, totals: Currents, index: PhaseIndex) -> Bool {
   for other in 0..index {

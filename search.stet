@@ -94,18 +94,39 @@ fn Search.settle_largest(edit self, max_steps: Int) -> Int {
       start: Tally<n> {},
       ratings: @ratings,
       goal: @goal,
+      reserved: if n > 1 { @owed_after(count) } else { 0.0 },
       is_strict: is_whole and n > 1,
     }
 
-    rival = if is_whole { @best } else { Layout<n> {}.filled(puzzle.loads, @ratings) }
-
-    outcome = puzzle.solve(rival.tally.score(@goal), max_steps - steps)
+    outcome = puzzle.solve(@rival_for(count).score(@goal), max_steps - steps)
     if outcome.better is some(layout) { @consider(layout.filled(@loads, @ratings)) }
     @is_best = is_whole and outcome.is_finished
     steps += outcome.steps + @loads.size
   }
 
   steps
+}
+
+// What a layout of the largest loads has to beat. Largest first won't do for several ranks, since
+// it may take the room that's reserved.
+fn Search.rival_for(self, count: Size) -> Tally<n> {
+  if count == @loads.size { return @best.tally }
+  if n == 1 { return Layout<n> {}.filled(@loads[..count], @ratings).tally }
+
+  var tally = Tally<n> {}
+  for at in 0..count { tally = tally.plus(@loads[at], @best.choices[at]) }
+  tally
+}
+
+// The room that the largest loads have to leave for small ones that are more important.
+fn Search.owed_after(self, count: Size) -> F64 {
+  var last_rank = 0, owed = 0.0
+  for load in @loads { last_rank = max(last_rank, load.rank) }
+  for at in count..@loads.size {
+    if @loads[at].rank < last_rank and @best.choices[at] is not none { owed += @loads[at].current }
+  }
+
+  owed
 }
 
 // How much more than the least can be left out, and still count as only rounding.

@@ -248,3 +248,14 @@ test "an inventory with one priority gets the same plan as with none" (
     == plain.phases.map(phase => ids(phase.devices))
   expect plan.is_best == plain.is_best
 }
+
+// The lights need 14.8 A, which leaves 33.2 A. They have to be nearly all on one phase.
+test "many small important devices are moved out of the way of the best large ones" {
+  lights = List.filled_by(2000, at => Load { amps: Amperes.units(7_000_000 + 400 * at) })
+  var inventory = Inventory(230)
+  inventory.add(lights, priority: 1)
+  inventory.add([Current(15.9), 15.5, 15.2, 15, 2].map(amps => Load { amps }), priority: 2)
+
+  plan = inventory.plan([16, 16, 16], effort: 400_000)
+  expect plan.unplaced.map(device => device.current) == [15.5, 15]
+}
