@@ -118,15 +118,19 @@ fn Search.rival_for(self, count: Size) -> Tally<n> {
   tally
 }
 
-// The room that the largest loads have to leave for small ones that are more important.
+// The room that the largest loads have to leave for small ones that are more important. That
+// room may be split three ways, so it's only enough if the last of them would still fit in one.
 fn Search.owed_after(self, count: Size) -> F64 {
-  var last_rank = 0, owed = 0.0
+  var last_rank = 0, owed = 0.0, smallest = 0.0
   for load in @loads { last_rank = max(last_rank, load.rank) }
   for at in count..@loads.size {
-    if @loads[at].rank < last_rank and @best.choices[at] is not none { owed += @loads[at].current }
+    if @loads[at].rank == last_rank or @best.choices[at] is none { continue }
+
+    smallest = @loads[at].current
+    owed += smallest
   }
 
-  owed
+  owed + 2.0 * smallest
 }
 
 // How much more than the least can be left out, and still count as only rounding.

@@ -249,13 +249,15 @@ test "an inventory with one priority gets the same plan as with none" (
   expect plan.is_best == plain.is_best
 }
 
-// The lights need 14.8 A, which leaves 33.2 A. They have to be nearly all on one phase.
-test "many small important devices are moved out of the way of the best large ones" {
+// The lights need 14.8 A, which leaves 81.2 A. The first eight heaters come to 81.1 A, and fit if
+// nearly all the lights are on one phase.
+test "many small important devices are moved out of the way of large ones" {
   lights = List.filled_by(2000, at => Load { amps: Amperes.units(7_000_000 + 400 * at) })
+  heaters: List<Current> = [10.6, 10.5, 10.4, 10.3, 10.2, 10.1, 9.6, 9.4, 10.7, 9.9, 9.8, 8.8, 7.1]
   var inventory = Inventory(230)
   inventory.add(lights, priority: 1)
-  inventory.add([Current(15.9), 15.5, 15.2, 15, 2].map(amps => Load { amps }), priority: 2)
+  inventory.add(heaters.map(amps => Load { amps }), priority: 2)
 
-  plan = inventory.plan([16, 16, 16], effort: 400_000)
-  expect plan.unplaced.map(device => device.current) == [15.5, 15]
+  [first, second] = inventory.plan([32, 32, 32], effort: 400_000).summary() else never
+  expect first.unplaced.count == 0 and (second.placed.current() else never) >= 81.1
 }
