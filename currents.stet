@@ -25,7 +25,9 @@ pub fn Currents.on(index: PhaseIndex, load: F64) -> Currents {
   }
 }
 
-pub fn Currents.is_within(self, limits: Currents) -> Bool { (limits - self).lowest() >= 0.0 }
+pub fn Currents.has_room(self, index: PhaseIndex, load: F64, limits: Currents) -> Bool {
+  @phases[index] + load <= limits.phases[index]
+}
 
 pub fn Currents.lowest(self) -> F64 { min(@phases[0], min(@phases[1], @phases[2])) }
 

@@ -101,8 +101,9 @@ fn Puzzle.extend(self, branch: Branch<n>, edit pending: List<Branch<n>>) {
   for index in reverse branch.tally.totals.lightest_first() {
     if index < earliest or @has_earlier_twin(branch.tally.totals, index) { continue }
 
-    tally = branch.tally.plus(load, index)
-    if tally.totals.is_within(@ratings) { pending.push(Branch { depth, choice: index, tally }) }
+    if branch.tally.totals.has_room(index, load.current, @ratings) {
+      pending.push(Branch { depth, choice: index, tally: branch.tally.plus(load, index) })
+    }
   }
 }
 

@@ -1,5 +1,5 @@
 import random
-import ./helpers { loads_of }
+import ./helpers { is_within, loads_of }
 
 const anything = Score { unplaced: [1e9], spread: 0.0 }
 
@@ -65,7 +65,7 @@ test "a puzzle with a start gets the model's score, however narrowly that beats 
 
 // The model. It returns none if every layout leaves out more than the allowance.
 fn least_spread(tally: Tally<1>, loads: [Load], ratings: Currents, allowance: F64) -> F64? {
-  if tally.unplaced[0] > allowance or not tally.totals.is_within(ratings) { return none }
+  if tally.unplaced[0] > allowance or not is_within(tally.totals, ratings) { return none }
 
   load = loads.first() else return tally.totals.spread()
   choices: List<PhaseIndex?> = [0, 1, 2, none]

@@ -1,3 +1,4 @@
+import ./currents { Currents }
 import ./layouts { Load }
 import ./plans { Device }
 import ./priorities { Priority }
@@ -13,5 +14,7 @@ pub fn ranked(loads: [(Current, Priority?)]) -> List<Device> {
 }
 
 pub fn loads_of(currents: [F64]) -> List<Load> { currents.map(current => Load { current }) }
+
+pub fn is_within(totals: Currents, limits: Currents) -> Bool { (limits - totals).lowest() >= 0.0 }
 
 pub fn ids(devices: [Device]) -> List<Int> { devices.map(device => Int(device.id)) }

@@ -60,9 +60,8 @@ pub fn Layout.filled(take self, loads: [Load], ratings: Currents) -> Layout<n> {
 // Counts a new load, on the lightest phase that has room for it if there is one.
 pub fn Layout.place(edit self, at: Size, load: Load, ratings: Currents) {
   totals = @tally.totals
-  choice: PhaseIndex? = totals.lightest_first().first_where(index => {
-    (totals + Currents.on(index, load.current)).is_within(ratings)
-  })
+  choice: PhaseIndex? =
+    totals.lightest_first().first_where(index => totals.has_room(index, load.current, ratings))
 
   @choices[at] = choice
   @tally = @tally.plus(load, choice)

@@ -30,16 +30,18 @@ type Search<n> {
 }
 
 pub fn propose(devices: [Device], ratings: Ratings, effort: Size = default_effort) -> Proposal {
+  // A long list of devices is slow to read out of order, so the currents get a list of their own.
+  sizes = devices.map(device => device.current)
   var order = List.filled_by(devices.size, at => at)
-  order.retain(at => ratings.any(rating => devices[at].current <= rating))
+  order.retain(at => ratings.any(rating => sizes[at] <= rating))
   is_mixed = order.any(at => devices[at].priority != devices[order[0]].priority)
   if is_mixed { order.sort_by_int(at => rank_of(devices[at].priority)) }
-  order.sort_by_int(at => -devices[at].current.units)
+  order.sort_by_int(at => -sizes[at].units)
 
-  loads = order.map(at => Load {
-    current: nanoamperes(devices[at].current),
-    rank: if is_mixed { rank_of(devices[at].priority) } else { 0 },
-  })
+  var loads = order.map(at => Load { current: nanoamperes(sizes[at]) })
+  if is_mixed {
+    for position, at in order { loads[position].rank = rank_of(devices[at].priority) }
+  }
 
   is_exact = loads.sum(load => load.current) < exact_limit
   found = if is_mixed {

@@ -1,5 +1,5 @@
 import random
-import ./helpers { devices_of, loads_of }
+import ./helpers { devices_of, is_within, loads_of }
 import ./plans { Plan, assemble }
 import ./units { Amperes, Current }
 
@@ -139,7 +139,7 @@ test "reworking groups on a supply that's too small keeps its tally true" (seed:
   first = search.best.tally.score()
 
   _ = search.rework_groups(10_000)
-  expect search.best.tally.score() <= first and search.best.tally.totals.is_within(ratings)
+  expect search.best.tally.score() <= first and is_within(search.best.tally.totals, ratings)
 
   var recounted = Tally<1> {}
   for at, load in loads { recounted = recounted.plus(load, search.best.choices[at]) }
