@@ -1,5 +1,6 @@
-// What a record should draw and when it should be refused, in the terms of README.md's table of
-// tags. reading.stet is proved against these, so they mustn't call any of its code.
+// What a record should draw, how much it matters and when it should be refused, in the terms of
+// README.md's table of tags. reading.stet is proved against these, so they mustn't call any of its
+// code.
 //
 // Every quantity here is a whole number of billionths, and the arithmetic is exact.
 import ./amounts { Amount }
@@ -124,5 +125,48 @@ pub spec fn can_supply(nanoamperes: Int, field: Field, voltage: Voltage) -> Bool
     :volt_amperes | :watts | :watts_at(_) =>
       (nanoamperes + 1) * voltage.units > billionths(amount) * billion
     :power_factor | :name | :priority | :parts => true
+  }
+}
+
+// Every priority that's filled in, at any depth, is from 1 to 9.
+pub spec fn has_sound_priorities(record: Record) -> Bool {
+  record.fields.all(field => is_sound_priority(field) and parts_have_sound_priorities(field.value))
+}
+
+pub spec fn is_sound_priority(field: Field) -> Bool {
+  :number(amount) = field.value else return true
+  field.tag != :priority or 1 <= billionths(amount) / billion <= 9
+}
+
+pub spec fn parts_have_sound_priorities(value: Value) -> Bool {
+  match value {
+    :record(part) => has_sound_priorities(part)
+    :list(items) => items.all(item => parts_have_sound_priorities(item))
+    :absent | :number(_) | :text(_) => true
+  }
+}
+
+// The record's device is at least as important as this level. `stand_in` is 10 if there's none.
+pub spec fn reaches(record: Record, level: Int, stand_in: Int) -> Bool {
+  record.fields.any(field => own_reaches(field, level))
+    or record.fields.any(field => a_part_reaches(field.value, level))
+    or (stand_in <= level and not record.fields.any(field => gives_a_priority(field)))
+}
+
+pub spec fn gives_a_priority(field: Field) -> Bool {
+  field.tag == :priority and field.value is :number(_)
+}
+
+pub spec fn own_reaches(field: Field, level: Int) -> Bool {
+  field.tag == :priority
+    and field.value is :number(amount)
+    and billionths(amount) / billion <= level
+}
+
+pub spec fn a_part_reaches(value: Value, level: Int) -> Bool {
+  match value {
+    :record(part) => reaches(part, level, 10)
+    :list(items) => items.any(item => a_part_reaches(item, level))
+    :absent | :number(_) | :text(_) => false
   }
 }

@@ -69,7 +69,7 @@ pub fn Inventory.add<R: Rated>(edit self, records: [R], priority: Priority? = no
 
   claim if succeeds {
     every index, each in records {
-      stands_for(@devices[before.size + index], fields.record_of(each), @voltage)
+      stands_for(@devices[before.size + index], fields.record_of(each), @voltage, priority)
     }
   }
 
@@ -77,9 +77,9 @@ pub fn Inventory.add<R: Rated>(edit self, records: [R], priority: Priority? = no
   claim if fails refusal {
     @devices == before
       and refusal.place.index < records.size
-      and not draws.is_acceptable(fields.record_of(records[refusal.place.index]), @voltage)
+      and not is_accepted(fields.record_of(records[refusal.place.index]), @voltage)
       and every index in 0..refusal.place.index {
-        draws.is_acceptable(fields.record_of(records[index]), @voltage)
+        is_accepted(fields.record_of(records[index]), @voltage)
       }
   }
 
@@ -88,7 +88,7 @@ pub fn Inventory.add<R: Rated>(edit self, records: [R], priority: Priority? = no
     invariant added.size == index
     invariant every done in 0..index {
       added[done].id == @devices.size + done
-        and stands_for(added[done], fields.record_of(records[done]), @voltage)
+        and stands_for(added[done], fields.record_of(records[done]), @voltage, priority)
     }
 
     record = fields.record_of(each)
@@ -105,9 +105,21 @@ pub fn Inventory.add<R: Rated>(edit self, records: [R], priority: Priority? = no
   @devices.append(added)
 }
 
-spec fn stands_for(device: Device, record: fields.Record, voltage: Voltage) -> Bool {
-  draws.is_acceptable(record, voltage)
+spec fn is_accepted(record: fields.Record, voltage: Voltage) -> Bool {
+  draws.is_acceptable(record, voltage) and draws.has_sound_priorities(record)
+}
+
+spec fn stands_for(
+  device: Device,
+  record: fields.Record,
+  voltage: Voltage,
+  stand_in: Priority?,
+) -> Bool {
+  is_accepted(record, voltage)
     and device.current.units == draws.drawn_by(record, voltage)
+    and every level in 1..=9 {
+      (plans.level_of(device) <= level) == draws.reaches(record, level, stand_in else 10)
+    }
     and if record.tagged(:name)?.value is some(:text(name)) { device.name == name }
 }
 
@@ -117,6 +129,7 @@ pub fn Inventory.plan(self, ratings: Ratings, effort: Size = default_effort) -> 
   claim result.lists_each_once(@devices)
   claim result.trips_no_breaker(ratings) and result.reports(ratings)
   claim result.leaves_out_none_that_fits(ratings)
+  claim result.passes_over_none(ratings)
   claim terminates
 
   proposal = search.propose(@devices, ratings, effort)

@@ -36,7 +36,14 @@ fn Phase.add(edit self, take device: Device) {
   @devices.push(device)
 }
 
-fn Phase.sort(edit self) { @devices.sort_by(device => device.id) }
+fn Phase.sort(edit self) {
+  claim @rating == old @rating
+    and @current == old @current
+    and is_permutation(@devices, old @devices)
+  claim every level in 1..=10 { staying(@devices, level) == staying(old @devices, level) }
+
+  @devices.sort_by(device => device.id)
+}
 
 // Puts each device on the phase that's proposed for it, if it fits. The others then go wherever
 // there's room, and are unplaced only if there's none. It finishes each priority before it starts
@@ -51,10 +58,45 @@ pub fn assemble(devices: [Device], ratings: Ratings, proposal: [PhaseIndex?]) ->
   var phases = [Phase { rating: l1 }, Phase { rating: l2 }, Phase { rating: l3 }]
   var unplaced = List<Device>()
   for rank, is_used in ranks_used(devices) {
+    invariant every index in 0..3 { phases[index].rating == ratings[index] }
+    invariant every each: Device {
+      times_placed(phases, each) + unplaced.count_of(each)
+        == if level_of(each) <= rank { devices.count_of(each) } else { 0 }
+    }
+
+    invariant every index in 0..3 {
+      every level in 1..=10 {
+        if level >= rank {
+          staying(phases[index].devices, level) == phases[index].current.units
+        }
+      }
+    }
+
+    invariant every each in unplaced { level_of(each) <= rank and is_shut_out(each, phases) }
+    invariant every each in unplaced {
+      every index in 0..3 { not phases[index].has_room_for(each) }
+    }
+
     if not is_used { continue }
 
+    spec before = phases
     waiting = place_as_proposed(edit phases, devices, proposal, rank)
-    unplaced.append(place_anywhere(edit phases, waiting))
+    spec between = phases
+    left_over = place_anywhere(edit phases, waiting)
+    prove only_gained(phases, between, rank + 1)
+    prove only_gained(phases, before, rank + 1)
+    prove every each in left_over { level_of(each) == rank + 1 }
+    prove every index in 0..3 {
+      staying(phases[index].devices, rank + 1) == phases[index].current.units
+    }
+
+    prove every each in left_over { is_shut_out(each, phases) }
+    prove every each in unplaced { is_shut_out(each, phases) }
+    unplaced.append(left_over)
+  }
+
+  prove every each in unplaced {
+    every index in 0..3 { not phases[index].has_room_for(each) }
   }
 
   phases[0].sort()
@@ -65,6 +107,8 @@ pub fn assemble(devices: [Device], ratings: Ratings, proposal: [PhaseIndex?]) ->
 }
 
 fn ranks_used(devices: [Device]) -> [Bool; rank_count] {
+  claim every device in devices { result[level_of(device) - 1] }
+
   var is_used = [false; rank_count]
   for device in devices { is_used[rank_of(device.priority)] = true }
   is_used
@@ -82,15 +126,22 @@ fn place_as_proposed(
   claim every index in 0..3 { phases[index].rating == (old phases)[index].rating }
   claim every each: Device {
     times_placed(phases, each) + result.count_of(each)
-      == times_placed(old phases, each) + devices.count_of(each)
+      == times_placed(old phases, each)
+        + if level_of(each) == rank + 1 { devices.count_of(each) } else { 0 }
   }
+
+  claim every each in result { level_of(each) == rank + 1 }
+  claim only_gained(phases, old phases, rank + 1)
 
   var waiting = List<Device>()
   for at, device in devices {
     invariant every each: Device {
       times_placed(phases, each) + waiting.count_of(each)
-        == times_placed(old phases, each) + devices[..at].count_of(each)
+        == times_placed(old phases, each)
+          + if level_of(each) == rank + 1 { devices[..at].count_of(each) } else { 0 }
     }
+
+    invariant only_gained(phases, old phases, rank + 1)
 
     if rank_of(device.priority) != rank { continue }
 
@@ -116,8 +167,16 @@ fn place_anywhere(edit phases: [Phase; 3], devices: [Device]) -> List<Device> {
     every index in 0..3 { not phases[index].has_room_for(each) }
   }
 
+  claim every level in 1..=10 {
+    if devices.all(each => level_of(each) == level) { only_gained(phases, old phases, level) }
+  }
+
   var unplaced = List<Device>()
   for at, device in devices {
+    invariant every level in 1..=10 {
+      if devices.all(each => level_of(each) == level) { only_gained(phases, old phases, level) }
+    }
+
     invariant every each: Device {
       times_placed(phases, each) + unplaced.count_of(each)
         == times_placed(old phases, each) + devices[..at].count_of(each)
@@ -133,6 +192,28 @@ fn place_anywhere(edit phases: [Phase; 3], devices: [Device]) -> List<Device> {
   unplaced
 }
 
+spec fn is_shut_out(device: Device, phases: [Phase; 3]) -> Bool {
+  every index in 0..3 {
+    staying(phases[index].devices, level_of(device)) + device.current.units
+      > phases[index].rating.units
+  }
+}
+
+// Each phase has at least what it had, and anything new is of this level.
+spec fn only_gained(phases: [Phase; 3], before: [Phase; 3], level: Int) -> Bool {
+  every index in 0..3 {
+    every other in 1..=10 {
+      staying(phases[index].devices, other)
+        == staying(before[index].devices, other)
+          + if other >= level {
+            phases[index].current.units - before[index].current.units
+          } else {
+            0
+          }
+    } and phases[index].current >= before[index].current
+  }
+}
+
 spec fn times_placed(phases: [Phase; 3], device: Device) -> Int {
   phases[0].devices.count_of(device)
     + phases[1].devices.count_of(device)
@@ -143,6 +224,7 @@ pub spec fn Plan.keeps_the_rules(self, devices: [Device], ratings: Ratings) -> B
   @lists_each_once(devices)
     and @trips_no_breaker(ratings)
     and @leaves_out_none_that_fits(ratings)
+    and @passes_over_none(ratings)
     and @reports(ratings)
 }
 
@@ -164,6 +246,24 @@ pub spec fn Plan.leaves_out_none_that_fits(self, ratings: Ratings) -> Bool {
       nanoamperes(@phases[index].devices) + device.current.units > ratings[index].units
     }
   }
+}
+
+// No unplaced device would fit on a phase if that phase's less important devices were taken off.
+pub spec fn Plan.passes_over_none(self, ratings: Ratings) -> Bool {
+  every device in @unplaced {
+    every index in 0..3 {
+      staying(@phases[index].devices, level_of(device)) + device.current.units
+        > ratings[index].units
+    }
+  }
+}
+
+// A device's priority, with none as 10. The claims mustn't rely on rank_of, which they check.
+pub spec fn level_of(device: Device) -> Int { device.priority else 10 }
+
+// The current of the devices that are at least as important as this level.
+spec fn staying(devices: [Device], level: Int) -> Int {
+  devices.sum(device => if level_of(device) <= level { device.current.units } else { 0 })
 }
 
 spec fn nanoamperes(devices: [Device]) -> Int { devices.sum(device => device.current.units) }

@@ -158,13 +158,32 @@ fn power_factor_for(watts: Field, record: Record, place: Place) -> PowerFactor f
 //
 // A refusal's path is put together on the way back up, so that sound parts cost no text.
 pub fn priority_of(record: Record, place: Place, stand_in: Priority?) -> Priority? fails Refusal {
+  claim succeeds == draws.has_sound_priorities(record)
+  claim if fails refusal { refusal.place.is_in_same_record(place) }
+  claim if succeeds {
+    every level in 1..=9 {
+      ((result else 10) <= level) == draws.reaches(record, level, stand_in else 10)
+    }
+  }
+
   var own: Priority? = none, of_parts: Priority? = none
-  for field in record.fields {
+  for done, field in record.fields {
+    invariant (own is not none) == record.fields[..done].any(each => draws.gives_a_priority(each))
+    invariant every level in 1..=9 {
+      ((own else 10) <= level) == record.fields[..done].any(each => draws.own_reaches(each, level))
+    }
+
+    invariant every level in 1..=9 {
+      ((of_parts else 10) <= level)
+        == record.fields[..done].any(each => draws.a_part_reaches(each.value, level))
+    }
+
     if field.value is :record(_) | :list(_) {
       inner = priority_of_parts(field.value, place) catch refusal { fail refusal.under(field.name) }
       of_parts = most_important(of_parts, inner)
     } else if field.tag == :priority and field.value is :number(amount) {
-      own = as_priority(amount) else fail place.inside(field).refusal(:bad_priority(amount.given))
+      given = as_priority(amount) else fail place.inside(field).refusal(:bad_priority(amount.given))
+      own = most_important(own, given)
     }
   }
 
@@ -172,10 +191,22 @@ pub fn priority_of(record: Record, place: Place, stand_in: Priority?) -> Priorit
 }
 
 fn priority_of_parts(value: Value, place: Place) -> Priority? fails Refusal {
+  claim succeeds == draws.parts_have_sound_priorities(value)
+  claim if fails refusal { refusal.place.is_in_same_record(place) }
+  claim if succeeds {
+    every level in 1..=9 {
+      ((result else 10) <= level) == draws.a_part_reaches(value, level)
+    }
+  }
+
   var found: Priority? = none
   match value {
     :record(part) => found = priority_of(part, place, stand_in: none)
     :list(items) => for index, item in items {
+      invariant every level in 1..=9 {
+        ((found else 10) <= level) == items[..index].any(each => draws.a_part_reaches(each, level))
+      }
+
       inner = priority_of_parts(item, place) catch refusal { fail refusal.under("[{index}]") }
       found = most_important(found, inner)
     }
