@@ -1,5 +1,5 @@
 // What a plan does for each priority. It's worked out from the plan's own lists.
-import ./plans { Device, Plan }
+import ./plans { Device, Plan, level_of }
 import ./priorities { Priority, rank_count, rank_of }
 import ./units { Amperes, Current }
 
@@ -12,12 +12,45 @@ pub fn Subtotal.current(self) -> Current? { Current.of(Amperes.units(try Int.of(
 pub data SummaryEntry { priority: Priority?, placed: Subtotal, unplaced: Subtotal }
 
 pub fn summary_of(plan: Plan) -> List<SummaryEntry> {
+  // Each entry counts just the devices that have its priority, and every device has such an entry.
+  claim every entry in result { entry.describes(plan) and is_used(plan, entry.level()) }
+  claim every level in 1..=10 {
+    if is_used(plan, level) { result.any(entry => entry.level() == level) }
+  }
+
+  claim every at in 1..result.size { result[at - 1].level() < result[at].level() }
+
+  // So no device is lost or counted twice, and nor is any current.
+  claim result.sum(entry => entry.placed.count + entry.unplaced.count)
+    == plan.phases[0].devices.size
+      + plan.phases[1].devices.size
+      + plan.phases[2].devices.size
+      + plan.unplaced.size
+  claim result.sum(entry => entry.placed.nanoamperes)
+    == plan.phases[0].current.units + plan.phases[1].current.units + plan.phases[2].current.units
+
   var placed = [Subtotal {}; rank_count], unplaced = [Subtotal {}; rank_count]
-  for phase in plan.phases { count_in(edit placed, phase.devices) }
+  count_in(edit placed, plan.phases[0].devices)
+  count_in(edit placed, plan.phases[1].devices)
+  count_in(edit placed, plan.phases[2].devices)
   count_in(edit unplaced, plan.unplaced)
 
   var entries = List<SummaryEntry>()
   for rank in 0..rank_count {
+    invariant every entry in entries {
+      entry.describes(plan) and is_used(plan, entry.level()) and entry.level() <= rank
+    }
+
+    invariant every level in 1..=10 {
+      if level <= rank and is_used(plan, level) { entries.any(entry => entry.level() == level) }
+    }
+
+    invariant every at in 1..entries.size { entries[at - 1].level() < entries[at].level() }
+    invariant entries.sum(entry => entry.placed.count + entry.unplaced.count)
+      == placed[..rank].sum(each => each.count) + unplaced[..rank].sum(each => each.count)
+    invariant entries.sum(entry => entry.placed.nanoamperes)
+      == placed[..rank].sum(each => each.nanoamperes)
+
     if placed[rank].count == 0 and unplaced[rank].count == 0 { continue }
 
     priority = Priority.of(rank + 1)
@@ -28,9 +61,55 @@ pub fn summary_of(plan: Plan) -> List<SummaryEntry> {
 }
 
 fn count_in(edit subtotals: [Subtotal; rank_count], devices: [Device]) {
+  claim every rank in 0..rank_count {
+    subtotals[rank].count == (old subtotals)[rank].count + count_at(devices, rank + 1)
+      and subtotals[rank].nanoamperes
+        == (old subtotals)[rank].nanoamperes + drawn_at(devices, rank + 1)
+  }
+
+  claim every rank in 0..rank_count {
+    if subtotals[rank].count == (old subtotals)[rank].count {
+      subtotals[rank] == (old subtotals)[rank]
+    }
+  }
+
+  claim subtotals.sum(each => each.count) == (old subtotals).sum(each => each.count) + devices.size
+  claim subtotals.sum(each => each.nanoamperes)
+    == (old subtotals).sum(each => each.nanoamperes) + devices.sum(device => device.current.units)
+
   for device in devices {
     edit subtotal = subtotals[rank_of(device.priority)]
     subtotal.count += 1
     subtotal.nanoamperes += device.current.units
   }
+}
+
+spec fn SummaryEntry.level(self) -> Int { @priority else 10 }
+
+spec fn SummaryEntry.describes(self, plan: Plan) -> Bool {
+  [l1, l2, l3] = plan.phases
+  level = @level()
+  @placed.count
+      == count_at(l1.devices, level) + count_at(l2.devices, level) + count_at(l3.devices, level)
+    and @placed.nanoamperes
+      == drawn_at(l1.devices, level) + drawn_at(l2.devices, level) + drawn_at(l3.devices, level)
+    and @unplaced.count == count_at(plan.unplaced, level)
+    and @unplaced.nanoamperes == drawn_at(plan.unplaced, level)
+}
+
+spec fn is_used(plan: Plan, level: Int) -> Bool {
+  [l1, l2, l3] = plan.phases
+  count_at(l1.devices, level)
+      + count_at(l2.devices, level)
+      + count_at(l3.devices, level)
+      + count_at(plan.unplaced, level)
+    > 0
+}
+
+spec fn count_at(devices: [Device], level: Int) -> Int {
+  devices.count(device => level_of(device) == level)
+}
+
+spec fn drawn_at(devices: [Device], level: Int) -> Int {
+  devices.sum(device => if level_of(device) == level { device.current.units } else { 0 })
 }
