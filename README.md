@@ -1,7 +1,8 @@
 # phases
 A Stet package that spreads equipment across a three-phase supply, so that no phase trips. You tag the
 fields of your own record types with their units. It converts each load to amperes, puts whole devices
-on phases as evenly as it can, and lists any that don't fit.
+on phases as evenly as it can, and lists any that don't fit. If the supply is short, it keeps what you
+say matters most.
 
 Add it with `stet add DIR power/phases`, where DIR is this folder.
 
@@ -58,43 +59,105 @@ needs a tag or a `skip`. If the type has private fields and is used from another
 | `:parts` | a tagged record, or a List of them | what those draw, each at its own power factor |
 | `:power_factor` | a number above 0 and at most 1 | |
 | `:name` | text | |
+| `:priority` | an integer from 1 to 9 | |
 
 A number can be any integer, float or Decimal, and any field can be optional. **A device's ratings are
 added up,** so if a plate gives the same load in both watts and amperes, fill in or tag only one. A device
 with no name is called by its place in its list, as in `Heater[1]`.
 
+**An optional rating that's left blank beside a filled one is no load,** and there's no warning. A fogger
+whose heater is none counts only its pump. To make a rating compulsory, give its field a type that isn't
+optional, such as `heater: Int` in place of `heater: Int?`.
+
+## Priorities
+A priority is from 1, the most important, to 9. A device with none is less important than 9.
+
+```stet
+import power/phases
+
+data Appliance { label: Text, amps: Int, level: Int? = none }
+Appliance is phases.Rated { label as :name, amps as :amperes, level as :priority }
+
+fn describe(subtotal: phases.Subtotal) -> Text {
+  current = subtotal.current() else return "{subtotal.count}"
+  "{subtotal.count} ({F64(current).to_fixed(1)} A)"
+}
+
+fn main() {
+  var inventory = phases.Inventory(230)
+  inventory.add([
+    Appliance { label: "Exit lights", amps: 1, level: 1 },
+    Appliance { label: "Desk", amps: 2, level: 2 },
+    Appliance { label: "Urn", amps: 9 },
+  ])
+
+  inventory.add(List.filled(3, Appliance { label: "Heater", amps: 10 }), priority: 3)
+
+  plan = inventory.plan([10, 10, 10])
+  for device in plan.unplaced { Console.print("No room for {device.name}") }
+  for entry in plan.summary() {
+    title = if entry.priority is some(level) { "Priority {level}" } else { "No priority" }
+    Console.print("{title}: {describe(entry.placed)} on, {describe(entry.unplaced)} left out")
+  }
+}
+```
+```text
+No room for Urn
+No room for Heater
+Priority 1: 1 (1.0 A) on, 0 (0.0 A) left out
+Priority 2: 1 (2.0 A) on, 0 (0.0 A) left out
+Priority 3: 2 (20.0 A) on, 1 (10.0 A) left out
+No priority: 0 (0.0 A) on, 1 (9.0 A) left out
+```
+A list's priority stands in for each record whose own is absent or blank. A device then takes the most
+important of that and its parts' priorities, at any depth, and shows it as `device.priority`.
+
+A list's priority that's out of range stops your build, or your program if it's only known at run time. So
+check one that comes from outside with `phases.Priority.of(number)`, which is none if it's out of range.
+
+`plan.summary()` has an entry for each priority in the inventory, most important first and none last. An
+entry's `placed` and `unplaced` each have a `count` and a `current()`. That's none only over 9.2 billion
+amperes, and `nanoamperes` is exact even then.
+
 ## Refusals
-A fault in a type stops your build, at that field. That covers a field with no tag, and `:watts` in a
-type that has no `:power_factor`.
+A fault in a type stops your build, at that field. That covers a field with no tag, `:watts` in a
+type that has no `:power_factor`, and `:priority` on two fields or on one that isn't an integer.
 
     main.stet:3:40: error: refused: Heater.weight has no unit tag. Tag it, or skip it if it isn't a load.
 
 A fault in a value makes `add` fail with a `Refusal`, and none of that list is added. That covers watts
-whose power factor is none or out of range, a rating that's negative, not finite or too large, and a
-record with no rating filled in. A Refusal has a `place` and a `reason`, and prints like this.
+whose power factor is none or out of range, a rating that's negative, not finite or too large, a
+record with no rating filled in, and a priority outside 1 to 9. A Refusal has a `place` and a `reason`, and
+prints like this.
 
     Motor[0].input (Hoist): a rating in watts needs a power factor
 
 ## Plans
 Each of `plan.phases` has its `devices`, `current` and `rating`, and `plan.unplaced` has the rest. A device
-has a `name`, a `current` and an `id`, which counts from 0 in the order that devices were added. Currents
+has a `name`, a `current`, a `priority` and an `id`, which counts from 0 in the order of adding. Currents
 are exact decimals with nine places. For a breaker's rating that's read at run time, use
 `phases.Amperes.read(text)` and then `phases.Current.of(amperes)`. `Volts` and `Voltage` work the same way.
 
-The best plan leaves out the least current, and then has the smallest gap between its heaviest and
-lightest phases. Leaving out a little less only by rounding, a milliampere at most, doesn't count.
+The best plan leaves out the least current of priority 1, then the least of priority 2, and so on, with
+the devices that have none last. Then it has the smallest gap, in amperes, between its heaviest and
+lightest phases. At each priority, leaving out a little less only by rounding, a milliampere at most,
+doesn't count.
 
 No known method finds the best plan quickly for every inventory, so the search stops after a set
-effort, which takes about a tenth of a second. `plan.is_best` says whether it ruled out every better
-plan, as it usually does for up to 18 devices. If it's false, there may be a more even plan, or one that
-places more, or even everything. `plan(ratings, effort: 10 * phases.default_effort)` looks for longer. The
-same input always gives the same plan.
+effort, which takes about a tenth of a second, or up to half a second with mixed priorities.
+`plan.is_best` says whether it ruled out every better plan, as it usually does for up to 18 devices. If
+it's false, there may be a more even plan, or one that places more of some priority, or even everything.
+`plan(ratings, effort: 10 * phases.default_effort)` looks for longer. The same input always gives the same
+plan.
 
 ## What's proved
 For every plan that's returned:
 - Each device in the inventory is on exactly one phase or in the unplaced list, whole.
 - Each phase's current is exactly the sum of its devices' currents, and isn't over the rating that you gave.
-- No unplaced device would fit in the room that any phase has left.
+- No unplaced device would fit in the room that any phase has left, even if that phase's less important
+  devices were taken off. That holds at any effort.
+- The summary has one entry for each priority in the plan, in order. Each entry has the exact counts and
+  `nanoamperes` of the devices with that priority, and what's placed adds up to the three phases' totals.
 
 Planning never loops forever.
 
@@ -103,26 +166,32 @@ For every `add`, starting from the fields that were found in your records, round
   refuses, it adds none, and gives the index of the first record at fault.
 - A device's current is the sum of all its ratings and its parts' ratings. Each is converted by its own
   tag's formula and power factor, at the inventory's voltage, and is rounded down to the nanoampere.
+- A device's priority is the most important of its record's, or else the list's, and its parts'.
 - It refuses for the faults in a value that are listed under Refusals, and for nothing else. So watts with
   no power factor are always refused, even in a part.
 - A lower power factor never gives a lower current.
 
 The check of a type's tags only passes if every field that isn't skipped has a tag that suits what it
-holds, and any `:watts` have just one `:power_factor`.
+holds, and any `:watts` have just one `:power_factor`, and there's at most one `:priority`.
 
 **The proofs stop at your types.** That every tagged field is found, with its tag and all its digits, is
-proved for the one type in proved.stet, whose numbers are Decimals with nine places.
+proved for the one type in proved.stet, whose numbers are Decimals with nine places. It has no priority.
 
 These are only tested:
 - Finding the fields of other types, lists of parts included, and rounding other kinds of number. Nested
   records at any voltage are compared with a model that reads each field by hand.
+- Finding a priority's field, and turning a summary's `nanoamperes` into its `current()`.
 - Picking out a device's name, and which field and reason a refusal gives.
-- Telling whether a field holds a number, text or records, and that a fault in a type stops your build.
+- Telling whether a field holds an integer, another number, text or records, and that a fault in a type
+  stops your build.
 - How even a plan is, how much it places, and `is_best`. Plans for up to 7 devices are compared with trying
   every arrangement, and 600 plans for 20 to 100 devices of two to eight sizes with two exact models.
   Of those, 595 are the best there is, including all where everything fits, and the rest are within 1% of
   the supply. None is wrongly called the best. Large inventories with more sizes than that have no model.
   Small plans at four voltages are compared with the best for their true, unrounded loads.
+- The same with mixed priorities. Plans for up to 6 devices are compared with trying every arrangement,
+  margins included. Of 200 plans for 18 to 90 devices in round watts, all match an exact model, though
+  most of the larger ones can't say so. 200,000 devices are planned in under two seconds.
 - That a plan's lists are in the order that devices were added.
 - That reading and planning don't panic, for up to a million devices. Indexes and sums that aren't proved
   safe are checked at run time. Parts nested tens of thousands deep can run out of memory.
