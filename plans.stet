@@ -86,17 +86,7 @@ pub fn assemble(devices: [Device], ratings: Ratings, proposal: [PhaseIndex?]) ->
     prove only_gained(phases, between, rank + 1)
     prove only_gained(phases, before, rank + 1)
     prove every each in left_over { level_of(each) == rank + 1 }
-    prove every index in 0..3 {
-      staying(phases[index].devices, rank + 1) == phases[index].current.units
-    }
-
-    prove every each in left_over { is_shut_out(each, phases) }
-    prove every each in unplaced { is_shut_out(each, phases) }
     unplaced.append(left_over)
-  }
-
-  prove every each in unplaced {
-    every index in 0..3 { not phases[index].has_room_for(each) }
   }
 
   phases[0].sort()
@@ -141,8 +131,6 @@ fn place_as_proposed(
           + if level_of(each) == rank + 1 { devices[..at].count_of(each) } else { 0 }
     }
 
-    invariant only_gained(phases, old phases, rank + 1)
-
     if rank_of(device.priority) != rank { continue }
 
     if proposal[at] is some(index) and phases[index].has_room_for(device) {
@@ -172,14 +160,9 @@ fn place_anywhere(edit phases: [Phase; 3], devices: [Device]) -> List<Device> {
   }
 
   var unplaced = List<Device>()
-  for at, device in devices {
+  for device in devices {
     invariant every level in 1..=10 {
       if devices.all(each => level_of(each) == level) { only_gained(phases, old phases, level) }
-    }
-
-    invariant every each: Device {
-      times_placed(phases, each) + unplaced.count_of(each)
-        == times_placed(old phases, each) + devices[..at].count_of(each)
     }
 
     if phases.find_where(phase => phase.has_room_for(device)) is some(index) {

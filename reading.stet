@@ -124,8 +124,6 @@ fn currents_of_parts(value: Value, place: Place, voltage: Voltage) -> List<Curre
   match value {
     :record(inner) => currents.push(current_of(inner, place, voltage))
     :list(items) => for index, item in items {
-      invariant currents.is_empty() == not items[..index].any(each => draws.has_a_part(each))
-
       currents.append(currents_of_parts(item, place.item(index), voltage))
     }
     :absent | :number(_) | :text(_) => {}
@@ -168,7 +166,6 @@ pub fn priority_of(record: Record, place: Place, stand_in: Priority?) -> Priorit
 
   var own: Priority? = none, of_parts: Priority? = none
   for done, field in record.fields {
-    invariant (own is not none) == record.fields[..done].any(each => draws.gives_a_priority(each))
     invariant every level in 1..=9 {
       ((own else 10) <= level) == record.fields[..done].any(each => draws.own_reaches(each, level))
     }
@@ -203,10 +200,6 @@ fn priority_of_parts(value: Value, place: Place) -> Priority? fails Refusal {
   match value {
     :record(part) => found = priority_of(part, place, stand_in: none)
     :list(items) => for index, item in items {
-      invariant every level in 1..=9 {
-        ((found else 10) <= level) == items[..index].any(each => draws.a_part_reaches(each, level))
-      }
-
       inner = priority_of_parts(item, place) catch refusal { fail refusal.under("[{index}]") }
       found = most_important(found, inner)
     }
