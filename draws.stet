@@ -27,7 +27,7 @@ pub spec fn drawn_by_field(field: Field, stated: Int, voltage: Voltage) -> Int {
     :volt_amperes => rating * billion / voltage.units
     :watts => if stated > 0 { rating * billion * billion / (voltage.units * stated) } else { 0 }
     :watts_at(fixed) => rating * billion * billion / (voltage.units * fixed.units)
-    :power_factor | :name | :priority | :parts => 0
+    :power_factor | :name | :priority | :phase | :parts => 0
   }
 }
 
@@ -63,7 +63,7 @@ pub spec fn is_sound(field: Field, stated: Int) -> Bool {
   match field.tag {
     :amperes | :volt_amperes | :watts_at(_) => is_possible(amount)
     :watts => is_possible(amount) and 0 < stated <= billion
-    :power_factor | :name | :priority | :parts => true
+    :power_factor | :name | :priority | :phase | :parts => true
   }
 }
 
@@ -124,7 +124,7 @@ pub spec fn can_supply(nanoamperes: Int, field: Field, voltage: Voltage) -> Bool
     :amperes => nanoamperes >= billionths(amount)
     :volt_amperes | :watts | :watts_at(_) =>
       (nanoamperes + 1) * voltage.units > billionths(amount) * billion
-    :power_factor | :name | :priority | :parts => true
+    :power_factor | :name | :priority | :phase | :parts => true
   }
 }
 

@@ -29,6 +29,7 @@ pub type Voltage = units.Voltage
 pub type Ratio = units.Ratio
 pub type PowerFactor = units.PowerFactor
 pub type Priority = priorities.Priority
+pub type PhaseNumber = plans.PhaseNumber
 
 pub type Device = plans.Device
 pub type Phase = plans.Phase
@@ -99,6 +100,7 @@ pub fn Inventory.add<R: Rated>(edit self, records: [R], priority: Priority? = no
       name: place.name else "{place}",
       current,
       priority: reading.priority_of(record, place, stand_in: priority),
+      phase: reading.phase_of(record, place, earlier: none),
     })
   }
 

@@ -4,9 +4,18 @@ import ./priorities { Priority, Rank, rank_count, rank_of }
 import ./summaries { SummaryEntry }
 import ./units { Current }
 
-// `id` is the device's position in the inventory, from 0.
-pub data Device { id: Size, name: Text, current: Current, priority: Priority? = none }
+// `id` is the device's position in the inventory, from 0. `phase` is the one that it's tied to, and
+// is none for a device that can go on any.
+pub data Device {
+  id: Size,
+  name: Text,
+  current: Current,
+  priority: Priority? = none,
+  phase: PhaseNumber? = none,
+}
 
+// L1 has the number 1, and the index 0.
+pub type PhaseNumber = Int where 1 <= it <= 3
 pub type PhaseIndex = Int where 0 <= it < 3
 
 // The breaker ratings of L1, L2 and L3.

@@ -1,8 +1,9 @@
-// Works out a record's current and priority from its tagged fields, or says which field it can't
-// use and why.
+// Works out a record's current, priority and phase from its tagged fields, or says which field it
+// can't use and why.
 import ./amounts { Amount }
 import ./draws
 import ./fields { Field, Record, Value }
+import ./plans { PhaseNumber }
 import ./priorities { Priority, most_important }
 import ./units { Amperes, Current, Demand, Power, PowerFactor, Ratio, Voltage }
 
@@ -13,6 +14,8 @@ pub type Reason =
   | no_rating
   | too_large
   | bad_priority(F64)
+  | bad_phase(F64)
+  | two_phases(PhaseNumber, PhaseNumber)  // The earlier field's, and then this one's.
 
 // `index` is the record's position in the list that was being added, and `name` is its name if it
 // has one. `field` is a path, such as `motors[1].power`, and is empty if the fault is in the record
@@ -37,6 +40,8 @@ Refusal is Shown {
       :no_rating => "none of its ratings is given"
       :too_large => "the load is too large to count"
       :bad_priority(found) => "a priority is a whole number from 1 to 9, not {found}"
+      :bad_phase(found) => "a phase is 1, 2 or 3, not {found}"
+      :two_phases(earlier, found) => "the device is already tied to phase {earlier}, not {found}"
     }
 
     "{@place}: {why}"
@@ -88,7 +93,7 @@ pub fn current_of(record: Record, place: Place, voltage: Voltage) -> Current fai
         power_factor_for(field, record, place),
       )
       :watts_at(factor) => units.current_of_watts(rating<Power>(amount, at), voltage, factor)
-      :power_factor | :name | :priority | :parts => continue
+      :power_factor | :name | :priority | :phase | :parts => continue
     }
 
     currents.push(converted else fail at.refusal(:too_large))
@@ -211,6 +216,43 @@ fn priority_of_parts(value: Value, place: Place) -> Priority? fails Refusal {
 
 // The check of the type's tags has made sure that the amount is an integer.
 fn as_priority(amount: Amount) -> Priority? { Priority.of((try amount.rounded).to_int(:down)) }
+
+// The phase that the record or any of its parts names. `earlier` is the one that the device's
+// earlier fields named, which these have to agree with.
+pub fn phase_of(record: Record, place: Place, earlier: PhaseNumber?) -> PhaseNumber? fails Refusal {
+  var phase = earlier
+  for field in record.fields {
+    if field.value is :record(_) | :list(_) {
+      phase = phase_of_parts(field.value, place, phase) catch refusal {
+        fail refusal.under(field.name)
+      }
+    } else if field.tag == :phase and field.value is :number(amount) {
+      given = as_phase(amount) else fail place.inside(field).refusal(:bad_phase(amount.given))
+      if phase is some(other) and other != given {
+        fail place.inside(field).refusal(:two_phases(other, given))
+      }
+
+      phase = given
+    }
+  }
+
+  phase
+}
+
+fn phase_of_parts(value: Value, place: Place, earlier: PhaseNumber?) -> PhaseNumber? fails Refusal {
+  var phase = earlier
+  match value {
+    :record(part) => phase = phase_of(part, place, earlier)
+    :list(items) => for index, item in items {
+      phase = phase_of_parts(item, place, phase) catch refusal { fail refusal.under("[{index}]") }
+    }
+    :absent | :number(_) | :text(_) => {}
+  }
+
+  phase
+}
+
+fn as_phase(amount: Amount) -> PhaseNumber? { PhaseNumber.of((try amount.rounded).to_int(:down)) }
 
 pub spec fn Place.is_in_same_record(self, other: Place) -> Bool {
   @record == other.record and @index == other.index and @name == other.name

@@ -11,6 +11,7 @@ pub type Tag =
   | power_factor
   | name
   | priority
+  | phase  // The one that the device is wired to.
 
 // What a field's type holds, if it holds anything.
 pub table Kind | description: Str {
@@ -27,15 +28,15 @@ pub data Column { name: Text, tag: Tag?, kind: Kind, place: Place? = none }
 
 table suits(tag: Tag, kind: Kind) -> Bool {
   :amperes or :volt_amperes or :watts or :watts_at(_) or :power_factor | :integer or :number => true
-  :priority | :integer            => true
-  :name     | :text               => true
-  :parts    | :record or :records => true
-  _         | _                   => false
+  :priority or :phase | :integer            => true
+  :name               | :text               => true
+  :parts              | :record or :records => true
+  _                   | _                   => false
 }
 
 table is_load(tag: Tag) -> Bool {
   :amperes or :volt_amperes or :watts or :watts_at(_) or :parts => true
-  :power_factor or :name or :priority                           => false
+  :power_factor or :name or :priority or :phase                 => false
 }
 
 // Returns each column's tag. It fails, at the first field that's at fault, unless records of this
@@ -56,16 +57,18 @@ pub fn checked_tags(record: Str, columns: [Column]) -> List<Tag> fails Refused {
 
   claim if succeeds { columns.count(column => column.tag == :power_factor) <= 1 }
   claim if succeeds { columns.count(column => column.tag == :priority) <= 1 }
+  claim if succeeds { columns.count(column => column.tag == :phase) <= 1 }
 
   // It refuses nothing else.
   claim if fails {
     columns.any(column => not column.holds_what_its_tag_needs())
-      or columns.all(column => column.tag is some(:name | :power_factor | :priority))
+      or columns.all(column => column.tag is some(:name | :power_factor | :priority | :phase))
       or (columns.any(column => column.tag == :watts)
         and not columns.any(column => column.tag == :power_factor))
       or columns.count(column => column.tag == :power_factor) > 1
       or columns.count(column => column.tag == :name) > 1
       or columns.count(column => column.tag == :priority) > 1
+      or columns.count(column => column.tag == :phase) > 1
   }
 
   for column in columns {
@@ -87,7 +90,7 @@ spec fn Column.holds_what_its_tag_needs(self) -> Bool {
     none => false
     some(:name) => @kind == :text
     some(:parts) => @kind == :record or @kind == :records
-    some(:priority) => @kind == :integer
+    some(:priority | :phase) => @kind == :integer
     some(_) => @kind == :integer or @kind == :number
   }
 }
@@ -99,6 +102,8 @@ fn fault(column: Column, columns: [Column]) -> Text? {
     if tag == :priority {
       return "is tagged as a priority, but doesn't hold an integer"
     }
+
+    if tag == :phase { return "is tagged as a phase, but doesn't hold an integer" }
 
     return "holds {column.kind.description}, which doesn't suit its tag"
   }

@@ -57,3 +57,14 @@ test "a priority is one integer field, and isn't a load" {
   expect refusal([lamp, Column { ..rank, kind: each(:number, :text, :record, :records, :list) }])
     == "Fan.rank is tagged as a priority, but doesn't hold an integer."
 }
+
+test "a phase is one integer field, and isn't a load" {
+  lamp = Column { name: "lamp", tag: :amperes, kind: :integer }
+  leg = Column { name: "leg", tag: :phase, kind: :integer }
+  expect refusal([lamp, leg, Column { ..leg, name: "rank", tag: :priority }]) is none
+  expect refusal([leg]) == "Fan has no field that's tagged as a load."
+  expect refusal([lamp, leg, Column { ..leg, name: "line" }])
+    == "Fan.leg shares a tag that only one field can have."
+  expect refusal([lamp, Column { ..leg, kind: each(:number, :text, :record, :records, :list) }])
+    == "Fan.leg is tagged as a phase, but doesn't hold an integer."
+}

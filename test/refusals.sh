@@ -77,6 +77,16 @@ refused 'data Fan { motor: F64, rank: Int, level: u8? }
 Fan is phases.Rated { motor as :amperes, rank as :priority, level as :priority }' "$fans" \
   'caller.stet:2:24: error: refused: Fan.rank shares a tag that only one field can have'
 
+for type in 'Text' 'F64' 'F32?' 'phases.Amperes' 'List<Int>'; do
+  refused "data Fan { motor: F64, leg: $type }
+Fan is phases.Rated { motor as :amperes, leg as :phase }" "$fans" \
+    "caller.stet:2:24: error: refused: Fan.leg is tagged as a phase, but doesn't hold an integer"
+done
+
+refused 'data Fan { motor: F64, leg: Int, line: u8? }
+Fan is phases.Rated { motor as :amperes, leg as :phase, line as :phase }' "$fans" \
+  'caller.stet:2:24: error: refused: Fan.leg shares a tag that only one field can have'
+
 # A list's priority that's out of range stops the build, or the program if it's only known then.
 tagged_fan="$fan
 Fan is phases.Rated { motor as :amperes; skip lamp }"
