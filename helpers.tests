@@ -1,6 +1,6 @@
 import ./currents { Currents }
 import ./layouts { Load }
-import ./plans { Device }
+import ./plans { Device, PhaseNumber }
 import ./priorities { Priority }
 import ./units { Current }
 
@@ -11,6 +11,11 @@ pub fn devices_of(currents: [Current]) -> List<Device> {
 pub fn ranked(loads: [(Current, Priority?)]) -> List<Device> {
   devices_of(loads.map(load => load.0))
     .map(device => { Device { ..device, priority: loads[device.id].1 } })
+}
+
+pub fn tied(loads: [(Current, PhaseNumber?)]) -> List<Device> {
+  devices_of(loads.map(load => load.0))
+    .map(device => Device { ..device, phase: loads[device.id].1 })
 }
 
 pub fn loads_of(currents: [F64]) -> List<Load> { currents.map(current => Load { current }) }

@@ -36,6 +36,12 @@ pub data Plan { phases: [Phase; 3], unplaced: List<Device>, is_best: Bool = fals
 // One entry for each priority in the inventory, with the most important first and none last.
 pub fn Plan.summary(self) -> List<SummaryEntry> { summaries.summary_of(self) }
 
+fn Device.can_go_on(self, index: PhaseIndex) -> Bool { @phase is none or @phase == index + 1 }
+
+fn can_take(phases: [Phase; 3], index: PhaseIndex, device: Device) -> Bool {
+  device.can_go_on(index) and phases[index].has_room_for(device)
+}
+
 fn Phase.has_room_for(self, device: Device) -> Bool { device.current <= @rating - @current }
 
 fn Phase.add(edit self, take device: Device) {
@@ -54,10 +60,10 @@ fn Phase.sort(edit self) {
   @devices.sort_by(device => device.id)
 }
 
-// Puts each device on the phase that's proposed for it, if it fits. The others then go wherever
-// there's room, and are unplaced only if there's none. It finishes each priority before it starts
-// the next, so no proposal can give a less important device the room that a more important one
-// needs.
+// Puts each device on the phase that's proposed for it, if it fits and isn't tied to another. The
+// others then go wherever they can, and are unplaced only if there's no room there. It finishes
+// each priority before it starts the next, so no proposal can give a less important device the room
+// that a more important one needs.
 pub fn assemble(devices: [Device], ratings: Ratings, proposal: [PhaseIndex?]) -> Plan {
   require proposal.size == devices.size
 
@@ -142,7 +148,7 @@ fn place_as_proposed(
 
     if rank_of(device.priority) != rank { continue }
 
-    if proposal[at] is some(index) and phases[index].has_room_for(device) {
+    if proposal[at] is some(index) and can_take(phases, index, device) {
       phases[index].add(device)
     } else {
       waiting.push(device)
@@ -152,7 +158,7 @@ fn place_as_proposed(
   waiting
 }
 
-// Returns the devices that no phase has room for.
+// Returns the devices that no phase can take.
 fn place_anywhere(edit phases: [Phase; 3], devices: [Device]) -> List<Device> {
   claim every index in 0..3 { phases[index].rating == (old phases)[index].rating }
   claim every each: Device {
@@ -174,7 +180,7 @@ fn place_anywhere(edit phases: [Phase; 3], devices: [Device]) -> List<Device> {
       if devices.all(each => level_of(each) == level) { only_gained(phases, old phases, level) }
     }
 
-    if phases.find_where(phase => phase.has_room_for(device)) is some(index) {
+    if [0, 1, 2].find_where(index => can_take(phases, index, device)) is some(index) {
       phases[index].add(device)
     } else {
       unplaced.push(device)

@@ -1,4 +1,4 @@
-import ./helpers { devices_of, ids, ranked }
+import ./helpers { devices_of, ids, ranked, tied }
 
 test "a proposal that fits is followed, right up to the rating" {
   plan = assemble(devices_of([4, 10, 6, 1.5]), [10, 10, 10], [2, 0, 2, 1])
@@ -48,4 +48,16 @@ test "a device that has to give way gets any room that's left on another phase" 
 test "the unplaced are in the inventory's order, whatever their priorities" {
   plan = assemble(ranked([(9, none), (9, 3), (9, 1), (9, 3)]), [1, 1, 1], [0, 1, 2, none])
   expect ids(plan.unplaced) == [0, 1, 2, 3]
+}
+
+test "a tied device goes on its own phase, whatever is proposed" {
+  phase: PhaseNumber = each(1..=3)
+  plan = assemble(tied([(5, phase)]), [10, 10, 10], [each<PhaseIndex?>(0, 1, 2, none)])
+  expect ids(plan.phases[phase - 1].devices) == [0]
+}
+
+test "a tied device is unplaced if its own phase is full, however much room the others have" {
+  plan = assemble(tied([(6, 2), (6, 2), (6, none)]), [99, 10, 99], [1, each(0, 1, 2), 1])
+  expect plan.phases.map(phase => ids(phase.devices)) == [[2], [0], []]
+  expect ids(plan.unplaced) == [1]
 }
