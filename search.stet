@@ -59,7 +59,7 @@ pub fn propose(devices: [Device], ratings: Ratings, effort: Size = default_effor
 fn as_equals(take loads: List<Load>, ratings: Currents, effort: Size) -> Proposal {
   var search = Search<1>.new(loads, ratings)
   _ = search.improve(effort)
-  if search.is_best { even_out_ties(edit search, effort / 2) }
+  if search.is_best { even_out_within_margin(edit search, effort / 2) }
   Proposal { choices: take search.best.choices, is_best: search.is_best }
 }
 
@@ -141,12 +141,12 @@ fn margin_for(least: F64) -> F64 { min(least / 1_000_000.0, max_margin).floor() 
 // Each rating's current was rounded, so two layouts that leave out the same load can differ by some
 // nanoamperes, and that mustn't count for more than evenness. Once the least that can be left out
 // is known, this finds the most even layout that's within a millionth of it.
-fn even_out_ties(edit search: Search<1>, max_steps: Int) {
+fn even_out_within_margin(edit search: Search<1>, max_steps: Int) {
   [least] = search.best.tally.unplaced
   margin = margin_for(least)
   if margin == 0.0 { return }
 
-  // A gap that's within the margin is a tie too, and ruling those out could take every step.
+  // A gap that's within the margin is as good, and ruling those out could take every step.
   allowances = [least + margin]
   to_beat = Score { unplaced: allowances, spread: search.best.tally.totals.spread() - margin }
   puzzle = Puzzle {
