@@ -33,6 +33,7 @@ pub fn Puzzle.solve(self, to_beat: Score<n>, max_steps: Int) -> Outcome<n> {
     remaining[at][load.rank] += load.current
   }
 
+  last_tied = @loads.find_last_where(load => load.tie is not none) else -1
   var better: Layout<n>? = none, best = to_beat, steps = @loads.size + 1
   var choices = List<PhaseIndex?>.filled(@loads.size, none)
   var pending: List<Branch<n>> = [Branch { depth: 0, choice: none, tally: @start }]
@@ -41,7 +42,9 @@ pub fn Puzzle.solve(self, to_beat: Score<n>, max_steps: Int) -> Outcome<n> {
     if branch.depth > 0 { choices[branch.depth - 1] = branch.choice }
 
     if branch.depth < @loads.size {
-      if @might_beat(best, branch.tally, remaining[branch.depth]) { @extend(branch, edit pending) }
+      if @might_beat(best, branch.tally, remaining[branch.depth]) {
+        @extend(branch, has_ties_left: branch.depth <= last_tied, edit pending)
+      }
     } else if branch.tally.score(@goal) < best {
       steps += choices.size
       if @is_strict and passes_over(@loads, choices, @ratings) { continue }
@@ -88,8 +91,8 @@ fn Puzzle.might_beat(self, best: Score<n>, tally: Tally<n>, remaining: [F64; n])
 //
 // Layouts that differ only by swapping two equal loads, or two phases that are alike, have the same
 // score. So it skips any choice that such a swap would turn into an earlier one, where unplaced
-// counts as the last.
-fn Puzzle.extend(self, branch: Branch<n>, edit pending: List<Branch<n>>) {
+// counts as the last. No two phases are alike while there are tied loads to come.
+fn Puzzle.extend(self, branch: Branch<n>, has_ties_left: Bool, edit pending: List<Branch<n>>) {
   load = @loads[branch.depth]
   depth = branch.depth + 1
   pending.push(Branch { depth, choice: none, tally: branch.tally.plus(load, none) })
@@ -99,9 +102,10 @@ fn Puzzle.extend(self, branch: Branch<n>, edit pending: List<Branch<n>>) {
   is_repeat = branch.depth > 0 and load == @loads[branch.depth - 1]
   earliest = if is_repeat { branch.choice else return } else { 0 }
   for index in reverse branch.tally.totals.lightest_first() {
-    if index < earliest or @has_earlier_twin(branch.tally.totals, index) { continue }
+    if index < earliest { continue }
+    if not has_ties_left and @has_earlier_twin(branch.tally.totals, index) { continue }
 
-    if branch.tally.totals.has_room(index, load.current, @ratings) {
+    if load.fits(index, branch.tally.totals, @ratings) {
       pending.push(Branch { depth, choice: index, tally: branch.tally.plus(load, index) })
     }
   }

@@ -27,6 +27,7 @@ fn best_from<n>(tally: Tally<n>, loads: [Load], ratings: Currents) -> Score<n> {
   load = loads.first() else return tally.score()
   var best = best_from(tally.plus(load, none), loads[1..], ratings)
   for index in 0..3 {
+    if load.tie is some(own) and own != index { continue }
     if tally.totals.phases[index] + load.current <= ratings.phases[index] {
       best = min(best, best_from(tally.plus(load, index), loads[1..], ratings))
     }
@@ -103,6 +104,36 @@ test "with several ranks, a puzzle gets the model's score" {
     for index in 0..3 {
       start = start.plus(Load { current: F64(rng.below(3)) }, index)
       ratings += Currents.on(index, F64(2 + 3 * rng.below(3)))
+    }
+
+    puzzle = Puzzle { loads, start, ratings }
+    best = best_from(start, loads, ratings)
+    for rival in [
+      Score { ..best, unplaced: [1e9; 3] },
+      Score { ..best, spread: best.spread + 1.0 },
+    ] {
+      expect puzzle.solve(rival, 1_000_000).better?.tally.score() == best
+    }
+
+    expect puzzle.solve(best, 1_000_000).better is none
+  }
+}
+
+test "with tied loads, a puzzle gets the model's score" {
+  var rng = random.new(each(0..3))
+  for _ in 0..1000 {
+    ranks = rng.between(1, 3)
+    loads = List
+      .filled_by(rng.below(8), _ => Load {
+        current: F64(rng.below(6)),
+        rank: rng.below(ranks),
+        tie: PhaseIndex.of(rng.below(6)),
+      })
+      .sorted_by(load => (-load.current, load.tie else 3, load.rank))
+    var start = Tally<3> {}, ratings = Currents {}
+    for index in 0..3 {
+      start = start.plus(Load { current: F64(rng.below(2)) }, index)
+      ratings += Currents.on(index, F64(3 + 4 * rng.below(3)))
     }
 
     puzzle = Puzzle { loads, start, ratings }

@@ -6,7 +6,13 @@ import ./plans { PhaseIndex }
 import ./priorities { Rank, rank_count }
 
 // A device as the search sees it. Its rank is below the search's `n`.
-pub data Load { current: F64, rank: Rank = 0 }
+pub data Load { current: F64, rank: Rank = 0, tie: PhaseIndex? = none }
+
+pub fn Load.can_go_on(self, index: PhaseIndex) -> Bool { @tie is none or @tie == index }
+
+pub fn Load.fits(self, index: PhaseIndex, totals: Currents, ratings: Currents) -> Bool {
+  @can_go_on(index) and totals.has_room(index, @current, ratings)
+}
 
 // Lower is better. Leaving out less current of each rank in turn comes first, and then the gap
 // between the heaviest phase and the lightest.
@@ -57,11 +63,11 @@ pub fn Layout.filled(take self, loads: [Load], ratings: Currents) -> Layout<n> {
   layout
 }
 
-// Counts a new load, on the lightest phase that has room for it if there is one.
+// Counts a new load, on the lightest phase that it fits if there is one.
 pub fn Layout.place(edit self, at: Size, load: Load, ratings: Currents) {
   totals = @tally.totals
   choice: PhaseIndex? =
-    totals.lightest_first().first_where(index => totals.has_room(index, load.current, ratings))
+    totals.lightest_first().first_where(index => load.fits(index, totals, ratings))
 
   @choices[at] = choice
   @tally = @tally.plus(load, choice)
@@ -69,18 +75,15 @@ pub fn Layout.place(edit self, at: Size, load: Load, ratings: Currents) {
 
 // Says whether an unplaced load would fit on a phase if the less important ones were taken off it.
 pub fn passes_over(loads: [Load], choices: [PhaseIndex?], ratings: Currents) -> Bool {
-  var placed = [Currents {}; rank_count], smallest_unplaced = [F64.infinity(); rank_count]
+  var staying = [Currents {}; rank_count]
   for at, load in loads {
-    match choices[at] {
-      some(index) => placed[load.rank] += Currents.on(index, load.current)
-      none => smallest_unplaced[load.rank] = min(smallest_unplaced[load.rank], load.current)
-    }
+    if choices[at] is some(index) { staying[load.rank] += Currents.on(index, load.current) }
   }
 
-  var room = ratings
-  for rank in 0..rank_count {
-    room -= placed[rank]
-    if smallest_unplaced[rank] <= room.highest() { return true }
+  for rank in 1..rank_count { staying[rank] += staying[rank - 1] }
+  for at, load in loads {
+    if choices[at] is not none { continue }
+    if [0, 1, 2].any(index => load.fits(index, staying[load.rank], ratings)) { return true }
   }
 
   false

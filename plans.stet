@@ -36,7 +36,9 @@ pub data Plan { phases: [Phase; 3], unplaced: List<Device>, is_best: Bool = fals
 // One entry for each priority in the inventory, with the most important first and none last.
 pub fn Plan.summary(self) -> List<SummaryEntry> { summaries.summary_of(self) }
 
-fn Device.can_go_on(self, index: PhaseIndex) -> Bool { @phase is none or @phase == index + 1 }
+internal fn Device.can_go_on(self, index: PhaseIndex) -> Bool {
+  @phase is none or @phase == index + 1
+}
 
 fn can_take(phases: [Phase; 3], index: PhaseIndex, device: Device) -> Bool {
   device.can_go_on(index) and phases[index].has_room_for(device)

@@ -33,14 +33,26 @@ pub fn propose(devices: [Device], ratings: Ratings, effort: Size = default_effor
   // A long list of devices is slow to read out of order, so the currents get a list of their own.
   sizes = devices.map(device => device.current)
   var order = List.filled_by(devices.size, at => at)
-  order.retain(at => ratings.any(rating => sizes[at] <= rating))
+  order.retain(at => {
+    [0, 1, 2].any(index => devices[at].can_go_on(index) and sizes[at] <= ratings[index])
+  })
+
+  // Equal loads have to end up side by side, for the search to see that they're interchangeable.
   is_mixed = order.any(at => devices[at].priority != devices[order[0]].priority)
   if is_mixed { order.sort_by_int(at => rank_of(devices[at].priority)) }
+  has_ties = order.any(at => devices[at].phase is not none)
+  if has_ties { order.sort_by_int(at => devices[at].phase else 4) }
   order.sort_by_int(at => -sizes[at].units)
 
   var loads = order.map(at => Load { current: nanoamperes(sizes[at]) })
   if is_mixed {
     for position, at in order { loads[position].rank = rank_of(devices[at].priority) }
+  }
+
+  if has_ties {
+    for position, at in order {
+      if devices[at].phase is some(number) { loads[position].tie = number - 1 }
+    }
   }
 
   is_exact = loads.sum(load => load.current) < exact_limit

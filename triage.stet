@@ -17,7 +17,7 @@ type Triage {
 fn by_priority(loads: [Load], ratings: Currents, effort: Size) -> Proposal {
   // Priorities make no difference if everything fits, and the search is quicker without them.
   if loads.sum(load => load.current) <= ratings.sum() {
-    plain = as_equals(loads.map(load => Load { current: load.current }), ratings, effort)
+    plain = as_equals(loads.map(load => Load { ..load, rank: 0 }), ratings, effort)
     if not plain.choices.has(none) { return plain }
   }
 

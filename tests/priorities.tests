@@ -1,9 +1,9 @@
 // Plans for inventories whose devices have priorities.
-import phases { Amperes, Current, Device, Inventory, Plan, Priority, Subtotal }
+import phases { Amperes, Current, Device, Inventory, PhaseNumber, Plan, Priority, Subtotal }
 import random
 
-data Load { amps: Current, level: Priority? = none }
-Load is phases.Rated { amps as :amperes, level as :priority }
+data Load { amps: Current, level: Priority? = none, leg: PhaseNumber? = none }
+Load is phases.Rated { amps as :amperes, level as :priority, leg as :phase }
 
 fn inventory_of(loads: [(Current, Priority?)]) -> Inventory {
   var inventory = Inventory(230)
@@ -58,13 +58,16 @@ fn subtotal_of(devices: [Device]) -> Subtotal {
   Subtotal { count: devices.size, nanoamperes: devices.sum(device => i128(device.current.units)) }
 }
 
+fn can_use(device: Device, index: Int) -> Bool { (device.phase else index + 1) == index + 1 }
+
 fn expect_the_rules(inventory: Inventory, plan: Plan) {
   placed = plan.phases.flat_map(phase => phase.devices)
   expect (placed + plan.unplaced).sorted_by(device => device.id) == inventory.devices
   expect ids(plan.unplaced).is_sorted() and plan.phases.all(phase => ids(phase.devices).is_sorted())
 
-  for device in plan.unplaced {
-    for phase in plan.phases {
+  for index, phase in plan.phases {
+    expect phase.devices.all(device => can_use(device, index))
+    for device in plan.unplaced.filter(each => can_use(each, index)) {
       staying = phase.devices.filter(other => (other.priority else 10) <= (device.priority else 10))
       expect subtotal_of(staying).nanoamperes + device.current.units > phase.rating.units
     }
@@ -99,6 +102,22 @@ test "so does one for everyday loads" (
   effort: u16,
 ) {
   inventory = inventory_of(loads.map(((tenths, level)) => (Current(Amperes(0.1) * tenths), level)))
+  [l1, l2, l3] = amperes
+  expect_the_rules(inventory, inventory.plan([Amperes(l1), Amperes(l2), Amperes(l3)], effort))
+}
+
+test "so does one with ties" (
+  loads: List<(u8, Priority?, PhaseNumber?)>,
+  amperes: [u8; 3],
+  effort: u16,
+) {
+  var inventory = Inventory(230)
+  inventory.add(loads.map(((tenths, level, leg)) => Load {
+    amps: Amperes(0.1) * tenths,
+    level,
+    leg,
+  }))
+
   [l1, l2, l3] = amperes
   expect_the_rules(inventory, inventory.plan([Amperes(l1), Amperes(l2), Amperes(l3)], effort))
 }
@@ -151,12 +170,15 @@ fn Arrangement.up_to(self, level: Int, phase: Int) -> Int {
   @carried[..level + 1].sum(row => row[phase])
 }
 
+fn Arrangement.left_out(self) -> Int { @up_to(10, 3) }
+
 fn Arrangement.gap(self) -> Int {
   [a, b, c] = [@up_to(10, 0), @up_to(10, 1), @up_to(10, 2)]
   max(a, max(b, c)) - min(a, min(b, c))
 }
 
-// Every arrangement that trips no breaker, and leaves no device out for less important ones.
+// Every arrangement that trips no breaker, respects the ties, and leaves no device out for less
+// important ones.
 fn arrangements_of(devices: [Device], limits: [Int]) -> List<Arrangement> {
   var found = List<Arrangement>()
   for code in 0..4.pow(devices.size) {
@@ -168,8 +190,12 @@ fn arrangements_of(devices: [Device], limits: [Int]) -> List<Arrangement> {
     if [0, 1, 2].any(phase => way.up_to(10, phase) > limits[phase]) { continue }
 
     is_fair = devices.all(device => {
-      ((code >> (2 * device.id)) & 3) < 3 or [0, 1, 2].all(phase => {
-        way.up_to(device.priority else 10, phase) + device.current.units > limits[phase]
+      place = (code >> (2 * device.id)) & 3
+      if place < 3 { return can_use(device, place) }
+
+      [0, 1, 2].all(phase => {
+        not can_use(device, phase)
+          or way.up_to(device.priority else 10, phase) + device.current.units > limits[phase]
       })
     })
 
@@ -179,13 +205,17 @@ fn arrangements_of(devices: [Device], limits: [Int]) -> List<Arrangement> {
   found
 }
 
+fn is_oversized(device: Device, limits: [Int]) -> Bool {
+  [0, 1, 2].all(phase => not can_use(device, phase) or device.current.units > limits[phase])
+}
+
 // The model. It narrows them down by each priority in turn, and then by evenness.
 fn best_arrangements(devices: [Device], limits: [Int]) -> List<Arrangement> {
   var ways = arrangements_of(devices, limits)
   for level in 1..=10 {
     least = ways.map(way => way.carried[level][3]).min() else never
     oversized = devices.filter(device => {
-      (device.priority else 10) == level and limits.all(limit => device.current.units > limit)
+      (device.priority else 10) == level and is_oversized(device, limits)
     })
 
     margin = min((least - oversized.sum(device => device.current.units)) / 1_000_000, 1_000_000)
@@ -201,6 +231,42 @@ fn some_current(edit rng: random.Rng, below: Int) -> Current {
   Amperes.units(1_000_000_000 * rng.below(below) + 1000 * rng.below(2) * rng.below(6))
 }
 
+fn some_ratings(edit rng: random.Rng, below: Int) -> phases.Ratings {
+  var ratings = [some_current(edit rng, below); 3]
+  for edit rating in ratings {
+    if rng.chance(0.5) { rating = some_current(edit rng, below) }
+  }
+
+  ratings
+}
+
+fn expect_a_best_plan(inventory: Inventory, ratings: phases.Ratings) {
+  plan = inventory.plan(ratings)
+  expect_the_rules(inventory, plan)
+  expect plan.is_best
+
+  var way = Arrangement {}
+  for place, devices in plan.phases.map(phase => phase.devices) + [plan.unplaced] {
+    for device in devices {
+      way.carried[device.priority else 10][place] += device.current.units
+    }
+  }
+
+  limits = ratings.map(rating => rating.units)
+  best = best_arrangements(inventory.devices, limits)
+  contenders = inventory.devices.filter(device => not is_oversized(device, limits))
+  if contenders.any(device => device.priority != contenders[0].priority) {
+    expect best.has(way)
+  } else {
+    // With one priority, the gap may be over the smallest by the margin.
+    least = arrangements_of(inventory.devices, limits).map(each => each.left_out()).min() else never
+    too_large = inventory.devices.sum(device => device.current.units)
+      - contenders.sum(device => device.current.units)
+    margin = min((least - too_large) / 1_000_000, 1_000_000)
+    expect way.left_out() <= least + margin and way.gap() <= best[0].gap() + margin
+  }
+}
+
 test "small inventories of mixed priorities get one of the model's plans" {
   var rng = random.new(each(0..4))
   for _ in 0..200 {
@@ -210,27 +276,23 @@ test "small inventories of mixed priorities get one of the model's plans" {
       (some_current(edit rng, largest), levels[rng.below(levels.size)])
     }))
 
-    var ratings = [some_current(edit rng, largest + 1); 3]
-    for edit rating in ratings {
-      if rng.chance(0.5) { rating = some_current(edit rng, largest + 1) }
-    }
+    expect_a_best_plan(inventory, some_ratings(edit rng, largest + 1))
+  }
+}
 
-    plan = inventory.plan(ratings)
-    expect_the_rules(inventory, plan)
-    expect plan.is_best
+test "so do ones with ties, whether their priorities are mixed or not" {
+  var rng = random.new(each(0..6))
+  for _ in 0..200 {
+    levels = List.filled_by(rng.between(1, 3), _ => Priority.of(rng.between(1, 10)))
+    largest = rng.between(2, 8)
+    var inventory = Inventory(230)
+    inventory.add(List.filled_by(rng.between(2, 6), _ => Load {
+      amps: some_current(edit rng, largest),
+      level: levels[rng.below(levels.size)],
+      leg: PhaseNumber.of(rng.between(1, 6)),
+    }))
 
-    // With one priority, the gap may be over the smallest by the margin. search.tests covers that.
-    contenders = inventory.devices.filter(device => ratings.any(rating => device.current <= rating))
-    if contenders.all(device => device.priority == contenders[0].priority) { continue }
-
-    var way = Arrangement {}
-    for place, devices in plan.phases.map(phase => phase.devices) + [plan.unplaced] {
-      for device in devices {
-        way.carried[device.priority else 10][place] += device.current.units
-      }
-    }
-
-    expect best_arrangements(inventory.devices, ratings.map(rating => rating.units)).has(way)
+    expect_a_best_plan(inventory, some_ratings(edit rng, largest + rng.between(1, 5)))
   }
 }
 

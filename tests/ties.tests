@@ -1,0 +1,81 @@
+// Plans for inventories with tied devices. tests/priorities.tests compares them with a model.
+import phases { Current, Device, Inventory, PhaseNumber, Plan, Priority }
+
+data Load { amps: Current, leg: PhaseNumber? = none, level: Priority? = none }
+Load is phases.Rated { amps as :amperes, leg as :phase, level as :priority }
+
+fn inventory_of(loads: [(Current, PhaseNumber?)]) -> Inventory {
+  var inventory = Inventory(230)
+  inventory.add(loads.map(((amps, leg)) => Load { amps, leg }))
+  inventory
+}
+
+fn ids(devices: [Device]) -> List<Int> { devices.map(device => Int(device.id)) }
+
+fn totals(plan: Plan) -> List<Current> { plan.phases.map(phase => phase.current) }
+
+test "a rack that's wired to L3 stays there, and the rest are spread around it" {
+  plan = inventory_of([(10, 3), (6, none), (5, none), (5, none), (4, none)]).plan([16, 16, 16])
+  expect ids(plan.phases[2].devices) == [0] and totals(plan) == [10, 10, 10] and plan.is_best
+  expect plan.phases.flat_map(phase => phase.devices.map(device => device.phase))
+    == [none, none, none, none, 3]
+}
+
+test "ties come before evenness" {
+  plan = inventory_of([(6, 1), (6, 1), (3, none), (3, none)]).plan([16, 16, 16])
+  expect totals(plan) == [12, 3, 3] and plan.is_best
+}
+
+test "equal devices with different ties aren't interchangeable" {
+  plan = inventory_of([(5, 3), (5, 2), (5, 2), (5, none)]).plan([16, 16, 16])
+  expect plan.phases.map(phase => ids(phase.devices)) == [[3], [1, 2], [0]]
+}
+
+test "a tie on one of two equal breakers leaves the other for the rest" {
+  plan = inventory_of([(12, 2), (20, none), (8, none), (4, none)]).plan([32, 16, 16])
+  expect totals(plan) == [20, 12, 12] and ids(plan.phases[2].devices) == [2, 3]
+}
+
+test "tied exit lights keep a heater off their phase" {
+  var inventory = Inventory(230)
+  inventory.add(List.filled(3, Load { amps: 10 }), priority: 3)
+  inventory.add([Load { amps: 1, leg: 2, level: 1 }])
+
+  plan = inventory.plan([10, 10, 10])
+  expect totals(plan) == [10, 1, 10] and plan.unplaced.map(device => device.current) == [10]
+  rows = plan.summary().map(entry => {
+    (placed, out) = (entry.placed, entry.unplaced)
+    (entry.priority, placed.count, placed.current(), out.count, out.current())
+  })
+
+  expect rows == [(1, 1, 1, 0, 0), (3, 2, 20, 1, 10)]
+}
+
+test "thirty tied lamps are on L3, however little effort is given" {
+  var inventory = inventory_of(List.filled(60, (1, none)))
+  inventory.add(List.filled(30, Load { amps: 1, leg: 3 }))
+  expect totals(inventory.plan([100, 100, 100])) == [30, 30, 30]
+
+  hasty = inventory.plan([100, 100, 100], effort: 0)
+  expect hasty.unplaced.is_empty()
+  expect hasty.phases[2].devices.count(device => device.phase == 3) == 30
+}
+
+test "a device that's too large for its own breaker is unplaced, though another would take it" {
+  plan = inventory_of([(20, 2), (4, none)]).plan([32, 16, 32])
+  expect ids(plan.unplaced) == [0] and plan.is_best
+}
+
+test "a tie doesn't make a device more important" {
+  expect ids(inventory_of([(1, 1), (10, none)]).plan([10, 0, 0]).unplaced) == [0]
+}
+
+test "an important device moves over for a less important one that's tied" {
+  var inventory = Inventory(230)
+  inventory.add(List.filled(3, Load { amps: 5 }), priority: 1)
+  inventory.add(List.filled(2, Load { amps: 10, leg: 1 }), priority: 2)
+
+  plan = inventory.plan([10, 10, 10])
+  expect plan.phases[0].devices.map(device => device.phase) == [1]
+  expect plan.unplaced.map(device => device.phase) == [1] and plan.is_best
+}
