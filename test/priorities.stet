@@ -2,19 +2,7 @@
 // effort. The search isn't bound to find those, but today it does, and a change that made it worse
 // shouldn't go unnoticed.
 import random
-import /tests/shows { Show }
-
-fn check(title: Str, shows: [Show], min_known: Int) {
-  var known = 0
-  for show in shows {
-    outcome = show.run()
-    if outcome.score != show.best { panic("{show} only got {outcome}") }
-    if outcome.is_best { known += 1 }
-  }
-
-  Console.print("{title}: all {shows.size} are the best, and {known} say so")
-  if known < min_known { panic("{title}: the search has got worse") }
-}
+import /tests/shows { Show, check }
 
 fn main() {
   var rng = random.new(1)

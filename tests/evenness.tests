@@ -56,3 +56,9 @@ test "that holds whichever priority the search is stopped in" {
   for effort in 0..3000 by 7 { expect show.allows(show.run(effort)) }
   expect not show.run(effort: 0).is_best and show.run().is_best
 }
+
+test "a plan with ties is only called the best if it is" {
+  var rng = random.new(each(0..20))
+  show = Show.wired(edit rng, each(12, 41), rng.between(1, 3))
+  for effort in [0, 300, 3000, 20_000] { expect show.allows(show.run(effort)) }
+}

@@ -18,15 +18,21 @@ pub fn best_by_totals(loads: [Int], ratings: [Int; 3]) -> Score {
 // The load that's left out of each priority, and then the gap.
 pub type RankedScore = (List<Int>, Int)
 
+// The phase, from 1 to 3, of each load that's tied. Loads are numbered from 0, through all the
+// lists.
+pub type Ties = Map<Int, Int>
+
 // The same, given a list of loads for each priority, most important first. After each list, it
 // forgets the totals that aren't the most that can be placed.
-pub fn best_by_priority(lists: [List<Int>], ratings: [Int; 3]) -> RankedScore {
+pub fn best_by_priority(lists: [List<Int>], ratings: [Int; 3], ties: Ties = Map()) -> RankedScore {
   require lists.all(loads => loads.all(load => 0 <= load < 64))
   require ratings.all(rating => 0 <= rating < 64)
 
-  var fullest: List<[Int; 3]> = [[0, 0, 0]], unplaced = List<Int>()
+  var fullest: List<[Int; 3]> = [[0, 0, 0]], unplaced = List<Int>(), first = 0
   for loads in lists {
-    reached = totals_reached(fullest, loads, ratings)
+    phases = List.filled_by(loads.size, at => ties.get(first + at) else 0)
+    first += loads.size
+    reached = totals_reached(fullest, loads, phases, ratings)
     most = reached.map(totals => totals.sum()).max() else never
     unplaced.push(fullest[0].sum() + loads.sum() - most)
     fullest = reached.filter(totals => totals.sum() == most)
@@ -35,17 +41,26 @@ pub fn best_by_priority(lists: [List<Int>], ratings: [Int; 3]) -> RankedScore {
   (unplaced, fullest.map(totals => score_of(totals, 0).1).min() else never)
 }
 
-fn totals_reached(starts: [[Int; 3]], loads: [Int], ratings: [Int; 3]) -> List<[Int; 3]> {
+// `phases` has 0 for a load that isn't tied.
+fn totals_reached(
+  starts: [[Int; 3]],
+  loads: [Int],
+  phases: [Int],
+  ratings: [Int; 3],
+) -> List<[Int; 3]> {
   // Bit c of `reached[a][b]` says that the phases can carry a, b and c.
   var reached = List.filled(ratings[0] + 1, List.filled(ratings[1] + 1, u64(0)))
   for start in starts { reached[start[0]][start[1]] |= u64(1) << start[2] }
-  for load in loads {
+  for at, load in loads {
+    phase = phases[at]
+
     // Going downward, each entry is made from ones that don't have this load yet.
     for a in reverse 0..reached.size {
       for b in reverse 0..reached[a].size {
-        var bits = reached[a][b] | (reached[a][b] <<% u64(load))
-        if a >= load { bits |= reached[a - load][b] }
-        if b >= load { bits |= reached[a][b - load] }
+        var bits = reached[a][b]
+        if phase is 0 | 1 and a >= load { bits |= reached[a - load][b] }
+        if phase is 0 | 2 and b >= load { bits |= reached[a][b - load] }
+        if phase is 0 | 3 { bits |= reached[a][b] <<% u64(load) }
         reached[a][b] = bits
       }
     }
