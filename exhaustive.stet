@@ -12,7 +12,8 @@ pub data Puzzle<n> {
   reserved: F64 = 0.0,  // The phases have to keep this much room between them, if `n` is over 1.
 
   // An allowance can be enough for a whole load, if that's tiny. This rules out spending it on one
-  // that a less important load could make way for. It's only for a puzzle that has every load.
+  // that a less important load could make way for. It's only for a puzzle that has every load
+  // that can be moved.
   is_strict: Bool = false,
 }
 
@@ -47,7 +48,7 @@ pub fn Puzzle.solve(self, to_beat: Score<n>, max_steps: Int) -> Outcome<n> {
       }
     } else if branch.tally.score(@goal) < best {
       steps += choices.size
-      if @is_strict and passes_over(@loads, choices, @ratings) { continue }
+      if @is_strict and passes_over(@loads, choices, @ratings - @start.totals) { continue }
 
       best = branch.tally.score(@goal)
       better = Layout { choices, tally: branch.tally }

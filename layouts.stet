@@ -54,13 +54,17 @@ pub fn Layout.filled(take self, loads: [Load], ratings: Currents) -> Layout<n> {
   var layout = self
   first = layout.choices.size
   layout.choices.grow_to(loads.size, none)
+  layout.place_from(first, loads, ratings)
+  layout
+}
+
+// The same for each load from `first` on whose choice is none. The tally mustn't count those yet.
+pub fn Layout.place_from(edit self, first: Size, loads: [Load], ratings: Currents) {
   for rank in 0..n {
     for at in first..loads.size {
-      if loads[at].rank == rank { layout.place(at, loads[at], ratings) }
+      if loads[at].rank == rank and @choices[at] is none { @place(at, loads[at], ratings) }
     }
   }
-
-  layout
 }
 
 // Counts a new load, on the lightest phase that it fits if there is one.

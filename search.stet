@@ -1,5 +1,5 @@
 // Looks for the best phase for each device. It only proposes, and plans.assemble decides.
-part triage
+part ties, triage
 
 import random
 import ./currents { Currents, exact_limit, nanoamperes }
@@ -20,9 +20,11 @@ const max_margin = 1_000_000.0
 // A choice for each device, in the same order. `is_best` says that no better one exists.
 pub data Proposal { choices: List<PhaseIndex?>, is_best: Bool }
 
-// The loads are in order, largest first, since small ones can fill the gaps that are left.
+// The loads are in order, largest first, since small ones can fill the gaps that are left. They're
+// added to `start`, which counts any others that can't be moved.
 type Search<n> {
   loads: List<Load>,
+  start: Tally<n> = Tally {},
   ratings: Currents,
   best: Layout<n>,
   goal: Goal<n> = Goal {},
@@ -75,22 +77,24 @@ fn as_equals(take loads: List<Load>, ratings: Currents, effort: Size) -> Proposa
   Proposal { choices: take search.best.choices, is_best: search.is_best }
 }
 
-fn Search.new(take loads: List<Load>, ratings: Currents) -> Search<n> {
-  best = Layout<n> {}.filled(loads, ratings)
-  Search { loads, ratings, best }
+fn Search.new(take loads: List<Load>, ratings: Currents, start: Tally<n> = Tally {}) -> Search<n> {
+  best = Layout { tally: start }.filled(loads, ratings)
+  Search { loads, start, ratings, best }
 }
 
 fn Search.score(self) -> Score<n> { @best.tally.score(@goal) }
 
 fn Search.consider(edit self, take layout: Layout<n>) {
   if layout.tally.score(@goal) >= @score() { return }
-  if n == 1 or not passes_over(@loads, layout.choices, @ratings) { @best = layout }
+  if n == 1 or not passes_over(@loads, layout.choices, @ratings - @start.totals) { @best = layout }
 }
 
-// Returns the steps that it took, as the two ways of searching below do.
+// Returns the steps that it took, as each way of searching does.
 fn Search.improve(edit self, effort: Int) -> Int {
   steps = @settle_largest(effort / 2)
-  steps + @rework_groups(effort / 2)
+  if @is_best or @loads.all(load => load.tie is none) { return steps + @rework_groups(effort / 2) }
+
+  steps + @spread_around_ties(effort / 4) + @rework_groups(effort / 4)
 }
 
 // Finds the best layout of the few largest loads and fills in the rest, and then does the same with
@@ -105,7 +109,7 @@ fn Search.settle_largest(edit self, max_steps: Int) -> Int {
     is_whole = count == @loads.size
     puzzle = Puzzle {
       loads: @loads[..count],
-      start: Tally<n> {},
+      start: @start,
       ratings: @ratings,
       goal: @goal,
       reserved: if n > 1 { @owed_after(count) } else { 0.0 },
@@ -125,9 +129,11 @@ fn Search.settle_largest(edit self, max_steps: Int) -> Int {
 // it may take the room that's reserved.
 fn Search.rival_for(self, count: Size) -> Tally<n> {
   if count == @loads.size { return @best.tally }
-  if n == 1 { return Layout<n> {}.filled(@loads[..count], @ratings).tally }
+  if n == 1 {
+    return Layout { tally: @start }.filled(@loads[..count], @ratings).tally
+  }
 
-  var tally = Tally<n> {}
+  var tally = @start
   for at in 0..count { tally = tally.plus(@loads[at], @best.choices[at]) }
   tally
 }

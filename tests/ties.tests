@@ -1,5 +1,5 @@
 // Plans for inventories with tied devices. tests/priorities.tests compares them with a model.
-import phases { Current, Device, Inventory, PhaseNumber, Plan, Priority }
+import phases { Amperes, Current, Device, Inventory, PhaseNumber, Plan, Priority }
 
 data Load { amps: Current, leg: PhaseNumber? = none, level: Priority? = none }
 Load is phases.Rated { amps as :amperes, leg as :phase, level as :priority }
@@ -78,4 +78,37 @@ test "an important device moves over for a less important one that's tied" {
   plan = inventory.plan([10, 10, 10])
   expect plan.phases[0].devices.map(device => device.phase) == [1]
   expect plan.unplaced.map(device => device.phase) == [1] and plan.is_best
+}
+
+// Some small devices whose currents all differ a little, and come to just under `amps`.
+fn small_devices(amps: Current, leg: PhaseNumber?) -> List<Load> {
+  List.filled_by(1000, at => Load { amps: Amperes.units(amps.units / 1000 - 1 - at), leg })
+}
+
+test "room is made for many small tied devices, even with no effort" {
+  var inventory = inventory_of(List.filled(20, (1, none)))
+  inventory.add(List.filled(20, Load { amps: 0.5, leg: 3 }))
+  expect totals(inventory.plan([each(Current(10), 100); 3], effort: 0)) == [10, 10, 10]
+}
+
+test "large devices are packed around small tied ones, however many there are" {
+  var inventory = inventory_of([50, 50, 40, 40, 30, 30, 30].map(amps => (Amperes(amps), none)))
+  inventory.add(small_devices(30, leg: 1))
+  expect inventory.plan([100, 100, 100], effort: 200_000).unplaced.is_empty()
+}
+
+test "small tied devices give way to large ones, if that supplies more" {
+  var inventory = inventory_of([50, 50, 40, 40, 30, 30, 30].map(amps => (Amperes(amps), none)))
+  for leg in 1..=3 { inventory.add(small_devices(2, leg)) }
+  expect totals(inventory.plan([90, 90, 90], effort: 200_000)) == [90, 90, 90]
+}
+
+test "many important devices move over for less important tied ones, but aren't left out" {
+  var inventory = Inventory(230)
+  inventory.add(List.filled(70, Load { amps: 3 }), priority: 1)
+  inventory.add(List.filled(200, Load { amps: 1, leg: 3 }), priority: 2)
+  inventory.add(List.filled(200, Load { amps: 1 }), priority: 3)
+
+  plan = inventory.plan([100, 100, 100], effort: each(0, 100_000))
+  expect plan.summary().map(entry => entry.placed.count) == [70, 88, 2]
 }
