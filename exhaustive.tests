@@ -1,5 +1,6 @@
 import random
 import ./helpers { is_within, loads_of }
+import ./plans { phase_indexes }
 
 const anything = Score { unplaced: [1e9], spread: 0.0 }
 
@@ -26,7 +27,7 @@ test "a search that runs out of steps says so" {
 fn best_from<n>(tally: Tally<n>, loads: [Load], ratings: Currents) -> Score<n> {
   load = loads.first() else return tally.score()
   var best = best_from(tally.plus(load, none), loads[1..], ratings)
-  for index in 0..3 {
+  for index in phase_indexes {
     if load.tie is some(own) and own != index { continue }
     if tally.totals.phases[index] + load.current <= ratings.phases[index] {
       best = min(best, best_from(tally.plus(load, index), loads[1..], ratings))
@@ -43,7 +44,7 @@ test "a puzzle with a start gets the model's score, however narrowly that beats 
   for _ in 0..2000 {
     loads = loads_of(List.filled_by(rng.below(7), _ => F64(rng.below(7))).sorted().reversed())
     var start = Tally { unplaced: [F64(rng.below(3))] }, ratings = Currents {}
-    for index in 0..3 {
+    for index in phase_indexes {
       start = start.plus(Load { current: F64(2 * rng.below(4)) }, index)
       ratings += Currents.on(index, F64(6 + 4 * rng.below(3)))
     }
@@ -82,7 +83,7 @@ test "within its allowance, a puzzle gets the most even layout" {
   for _ in 0..1000 {
     loads = loads_of(List.filled_by(rng.below(7), _ => F64(rng.below(9))).sorted().reversed())
     var ratings = Currents {}
-    for index in 0..3 { ratings += Currents.on(index, F64(4 + 3 * rng.below(3))) }
+    for index in phase_indexes { ratings += Currents.on(index, F64(4 + 3 * rng.below(3))) }
 
     allowance = best_from(Tally<1> {}, loads, ratings).unplaced[0] + F64(rng.below(5))
     spread = least_spread(Tally {}, loads, ratings, allowance) else panic("the best is allowed")
@@ -101,7 +102,7 @@ test "with several ranks, a puzzle gets the model's score" {
       .filled_by(rng.below(7), _ => Load { current: F64(rng.below(7)), rank: rng.below(3) })
       .sorted_by(load => (-load.current, load.rank))
     var start = Tally<3> {}, ratings = Currents {}
-    for index in 0..3 {
+    for index in phase_indexes {
       start = start.plus(Load { current: F64(rng.below(3)) }, index)
       ratings += Currents.on(index, F64(2 + 3 * rng.below(3)))
     }
@@ -131,7 +132,7 @@ test "with tied loads, a puzzle gets the model's score" {
       })
       .sorted_by(load => (-load.current, load.tie else 3, load.rank))
     var start = Tally<3> {}, ratings = Currents {}
-    for index in 0..3 {
+    for index in phase_indexes {
       start = start.plus(Load { current: F64(rng.below(2)) }, index)
       ratings += Currents.on(index, F64(3 + 4 * rng.below(3)))
     }

@@ -2,7 +2,7 @@
 //
 // `n` is how many ranks of priority are told apart. A search that has only one doesn't pay for ten.
 import ./currents { Currents }
-import ./plans { PhaseIndex }
+import ./plans { PhaseIndex, phase_indexes }
 import ./priorities { Rank, rank_count }
 
 // A device as the search sees it. Its rank is below the search's `n`.
@@ -87,7 +87,7 @@ pub fn passes_over(loads: [Load], choices: [PhaseIndex?], ratings: Currents) -> 
   for rank in 1..rank_count { staying[rank] += staying[rank - 1] }
   for at, load in loads {
     if choices[at] is not none { continue }
-    if [0, 1, 2].any(index => load.fits(index, staying[load.rank], ratings)) { return true }
+    if phase_indexes.any(index => load.fits(index, staying[load.rank], ratings)) { return true }
   }
 
   false

@@ -14,9 +14,13 @@ pub data Device {
   phase: PhaseNumber? = none,
 }
 
-// L1 has the number 1, and the index 0.
+// 1, 2 or 3, for L1, L2 or L3.
 pub type PhaseNumber = Int where 1 <= it <= 3
-pub type PhaseIndex = Int where 0 <= it < 3
+
+// This counts from 0. It's only a byte, since the search keeps several for each device.
+pub type PhaseIndex = u8 where it < 3
+
+pub const phase_indexes: [PhaseIndex; 3] = [0, 1, 2]
 
 // The breaker ratings of L1, L2 and L3.
 pub type Ratings = [Current; 3]
@@ -161,7 +165,7 @@ fn place_as_proposed(
 }
 
 // Returns the devices that no phase can take.
-fn place_anywhere(edit phases: [Phase; 3], devices: [Device]) -> List<Device> {
+fn place_anywhere(edit phases: [Phase; 3], take devices: List<Device>) -> List<Device> {
   claim every index in 0..3 { phases[index].rating == (old phases)[index].rating }
   claim every each: Device {
     times_placed(phases, each) + result.count_of(each)
@@ -177,12 +181,14 @@ fn place_anywhere(edit phases: [Phase; 3], devices: [Device]) -> List<Device> {
   }
 
   var unplaced = List<Device>()
-  for device in devices {
+  for device in take devices {
     invariant every level in 1..=10 {
-      if devices.all(each => level_of(each) == level) { only_gained(phases, old phases, level) }
+      if (old devices).all(each => level_of(each) == level) {
+        only_gained(phases, old phases, level)
+      }
     }
 
-    if [0, 1, 2].find_where(index => can_take(phases, index, device)) is some(index) {
+    if phase_indexes.first_where(index => can_take(phases, index, device)) is some(index) {
       phases[index].add(device)
     } else {
       unplaced.push(device)

@@ -20,7 +20,7 @@ test "a device with no proposal gets spare room, but not the room that's meant f
 }
 
 test "each list is in the inventory's order, even if an earlier device was placed later" {
-  index: PhaseIndex = each(0..3)
+  index = each(phase_indexes)
   var ratings: Ratings = [0, 0, 0]
   ratings[index] = 10
   plan = assemble(devices_of([2, 12, 8, 11]), ratings, [none, none, index, index])

@@ -5,8 +5,9 @@ import random
 import ./currents { Currents, exact_limit, nanoamperes }
 import ./exhaustive { Puzzle }
 import ./layouts { Goal, Layout, Load, Score, Tally, passes_over }
-import ./plans { Device, PhaseIndex, Ratings }
+import ./plans { Device, PhaseIndex, Ratings, phase_indexes }
 import ./priorities { Rank, rank_count, rank_of }
+import ./units { Current }
 
 // How many steps a search may take, since trying every layout of a large inventory would never end.
 pub const default_effort = 4_000_000
@@ -32,17 +33,22 @@ type Search<n> {
 }
 
 pub fn propose(devices: [Device], ratings: Ratings, effort: Size = default_effort) -> Proposal {
-  // A long list of devices is slow to read out of order, so the currents get a list of their own.
-  sizes = devices.map(device => device.current)
-  var order = List.filled_by(devices.size, at => at)
-  order.retain(at => {
-    [0, 1, 2].any(index => devices[at].can_go_on(index) and sizes[at] <= ratings[index])
-  })
+  // A long list of devices is slow to read, and more so out of order. So this takes one pass, and
+  // the currents get a list of their own.
+  var sizes = List<Current>(), order = List<Size>(), is_mixed = false, has_ties = false
+  sizes.reserve(devices.size)
+  order.reserve(devices.size)
+  for at, device in devices {
+    sizes.push(device.current)
+    if not suits_a_breaker(device, ratings) { continue }
+
+    order.push(at)
+    if device.priority != devices[order[0]].priority { is_mixed = true }
+    if device.phase is not none { has_ties = true }
+  }
 
   // Equal loads have to end up side by side, for the search to see that they're interchangeable.
-  is_mixed = order.any(at => devices[at].priority != devices[order[0]].priority)
   if is_mixed { order.sort_by_int(at => rank_of(devices[at].priority)) }
-  has_ties = order.any(at => devices[at].phase is not none)
   if has_ties { order.sort_by_int(at => devices[at].phase else 4) }
   order.sort_by_int(at => -sizes[at].units)
 
@@ -53,7 +59,7 @@ pub fn propose(devices: [Device], ratings: Ratings, effort: Size = default_effor
 
   if has_ties {
     for position, at in order {
-      if devices[at].phase is some(number) { loads[position].tie = number - 1 }
+      if devices[at].phase is some(number) { loads[position].tie = PhaseIndex(number - 1) }
     }
   }
 
@@ -67,6 +73,10 @@ pub fn propose(devices: [Device], ratings: Ratings, effort: Size = default_effor
   var choices = List<PhaseIndex?>.filled(devices.size, none)
   for position, at in order { choices[at] = found.choices[position] }
   Proposal { choices, is_best: found.is_best and is_exact }
+}
+
+fn suits_a_breaker(device: Device, ratings: Ratings) -> Bool {
+  phase_indexes.any(index => device.can_go_on(index) and device.current <= ratings[index])
 }
 
 // The loads all have rank 0.

@@ -1,7 +1,7 @@
 import random
 import ./helpers { devices_of, is_within, loads_of }
 import ./plans { Plan, assemble }
-import ./units { Amperes, Current }
+import ./units { Amperes }
 
 fn plan_for(currents: [Current], ratings: Ratings, effort: Size = default_effort) -> Plan {
   devices = devices_of(currents)
