@@ -1,6 +1,6 @@
-// What a record should draw, how much it matters and when it should be refused, in the terms of
-// README.md's table of tags. reading.stet is proved against these, so they mustn't call any of its
-// code.
+// What a record should draw, how much it matters, which phase it's tied to and when it should be
+// refused, in the terms of README.md's table of tags. reading.stet is proved against these, so they
+// mustn't call any of its code.
 //
 // Every quantity here is a whole number of billionths, and the arithmetic is exact.
 import ./amounts { Amount }
@@ -169,4 +169,32 @@ pub spec fn a_part_reaches(value: Value, level: Int) -> Bool {
     :list(items) => items.any(item => a_part_reaches(item, level))
     :absent | :number(_) | :text(_) => false
   }
+}
+
+// This stands for any phase that's outside 1 to 3.
+pub const bad_phase = 0
+
+// Every phase that's filled in, at any depth, is from 1 to 3. They're all the same, and so is any
+// that the device's earlier fields named.
+pub spec fn has_sound_phases(value: Value, earlier: Int?) -> Bool {
+  not names(value, bad_phase) and every a in 1..=3 {
+    every b in 1..=3 {
+      if (earlier == a or names(value, a)) and names(value, b) { a == b }
+    }
+  }
+}
+
+// Some field in the value, at any depth, names this phase.
+pub spec fn names(value: Value, phase: Int) -> Bool {
+  match value {
+    :record(record) => record.fields.any(field => field_names(field, phase))
+    :list(items) => items.any(item => names(item, phase))
+    :absent | :number(_) | :text(_) => false
+  }
+}
+
+pub spec fn field_names(field: Field, phase: Int) -> Bool {
+  :number(amount) = field.value else return names(field.value, phase)
+  given = billionths(amount) / billion
+  field.tag == :phase and phase == if 1 <= given <= 3 { given } else { bad_phase }
 }

@@ -108,7 +108,9 @@ pub fn Inventory.add<R: Rated>(edit self, records: [R], priority: Priority? = no
 }
 
 spec fn is_accepted(record: fields.Record, voltage: Voltage) -> Bool {
-  draws.is_acceptable(record, voltage) and draws.has_sound_priorities(record)
+  draws.is_acceptable(record, voltage)
+    and draws.has_sound_priorities(record)
+    and draws.has_sound_phases(:record(record), earlier: none)
 }
 
 spec fn stands_for(
@@ -122,6 +124,9 @@ spec fn stands_for(
     and every level in 1..=9 {
       (plans.level_of(device) <= level) == draws.reaches(record, level, stand_in else 10)
     }
+    and every number in 1..=3 {
+      (device.phase == number) == draws.names(:record(record), number)
+    }
     and if record.tagged(:name)?.value is some(:text(name)) { device.name == name }
 }
 
@@ -129,10 +134,18 @@ spec fn stands_for(
 // `effort` is roughly how many steps it may spend on looking for a better plan.
 pub fn Inventory.plan(self, ratings: Ratings, effort: Size = default_effort) -> Plan {
   claim result.lists_each_once(@devices)
+  claim plans.keeps_ties(result.phases)
   claim result.trips_no_breaker(ratings) and result.reports(ratings)
   claim result.leaves_out_none_that_fits(ratings)
   claim result.passes_over_none(ratings)
   claim terminates
+
+  // Whoever wired a device in finds it on that phase, or is told that it's left out.
+  claim every device in @devices {
+    if device.phase is some(number) {
+      result.phases[number - 1].devices.has(device) or result.unplaced.has(device)
+    }
+  }
 
   proposal = search.propose(@devices, ratings, effort)
   Plan { ..plans.assemble(@devices, ratings, proposal.choices), is_best: proposal.is_best }

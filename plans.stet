@@ -80,6 +80,7 @@ pub fn assemble(devices: [Device], ratings: Ratings, proposal: [PhaseIndex?]) ->
   var unplaced = List<Device>()
   for rank, is_used in ranks_used(devices) {
     invariant every index in 0..3 { phases[index].rating == ratings[index] }
+    invariant keeps_ties(phases)
     invariant every each: Device {
       times_placed(phases, each) + unplaced.count_of(each)
         == if level_of(each) <= rank { devices.count_of(each) } else { 0 }
@@ -95,7 +96,9 @@ pub fn assemble(devices: [Device], ratings: Ratings, proposal: [PhaseIndex?]) ->
 
     invariant every each in unplaced { level_of(each) <= rank and is_shut_out(each, phases) }
     invariant every each in unplaced {
-      every index in 0..3 { not phases[index].has_room_for(each) }
+      every index in 0..3 {
+        if may_use(each, index) { not phases[index].has_room_for(each) }
+      }
     }
 
     if not is_used { continue }
@@ -135,6 +138,7 @@ fn place_as_proposed(
   require proposal.size == devices.size
 
   claim every index in 0..3 { phases[index].rating == (old phases)[index].rating }
+  claim if keeps_ties(old phases) { keeps_ties(phases) }
   claim every each: Device {
     times_placed(phases, each) + result.count_of(each)
       == times_placed(old phases, each)
@@ -167,13 +171,16 @@ fn place_as_proposed(
 // Returns the devices that no phase can take.
 fn place_anywhere(edit phases: [Phase; 3], take devices: List<Device>) -> List<Device> {
   claim every index in 0..3 { phases[index].rating == (old phases)[index].rating }
+  claim if keeps_ties(old phases) { keeps_ties(phases) }
   claim every each: Device {
     times_placed(phases, each) + result.count_of(each)
       == times_placed(old phases, each) + devices.count_of(each)
   }
 
   claim every each in result {
-    every index in 0..3 { not phases[index].has_room_for(each) }
+    every index in 0..3 {
+      if may_use(each, index) { not phases[index].has_room_for(each) }
+    }
   }
 
   claim every level in 1..=10 {
@@ -200,8 +207,10 @@ fn place_anywhere(edit phases: [Phase; 3], take devices: List<Device>) -> List<D
 
 spec fn is_shut_out(device: Device, phases: [Phase; 3]) -> Bool {
   every index in 0..3 {
-    staying(phases[index].devices, level_of(device)) + device.current.units
-      > phases[index].rating.units
+    if may_use(device, index) {
+      staying(phases[index].devices, level_of(device)) + device.current.units
+        > phases[index].rating.units
+    }
   }
 }
 
@@ -228,6 +237,7 @@ spec fn times_placed(phases: [Phase; 3], device: Device) -> Int {
 
 pub spec fn Plan.keeps_the_rules(self, devices: [Device], ratings: Ratings) -> Bool {
   @lists_each_once(devices)
+    and keeps_ties(@phases)
     and @trips_no_breaker(ratings)
     and @leaves_out_none_that_fits(ratings)
     and @passes_over_none(ratings)
@@ -236,6 +246,13 @@ pub spec fn Plan.keeps_the_rules(self, devices: [Device], ratings: Ratings) -> B
 
 pub spec fn Plan.lists_each_once(self, devices: [Device]) -> Bool {
   is_permutation(@phases[0].devices + @phases[1].devices + @phases[2].devices + @unplaced, devices)
+}
+
+// No device is on a phase other than the one that it's tied to.
+pub spec fn keeps_ties(phases: [Phase; 3]) -> Bool {
+  every index in 0..3 {
+    every device in phases[index].devices { may_use(device, index) }
+  }
 }
 
 pub spec fn Plan.trips_no_breaker(self, ratings: Ratings) -> Bool {
@@ -249,19 +266,29 @@ pub spec fn Plan.reports(self, ratings: Ratings) -> Bool {
 pub spec fn Plan.leaves_out_none_that_fits(self, ratings: Ratings) -> Bool {
   every device in @unplaced {
     every index in 0..3 {
-      nanoamperes(@phases[index].devices) + device.current.units > ratings[index].units
+      if may_use(device, index) {
+        nanoamperes(@phases[index].devices) + device.current.units > ratings[index].units
+      }
     }
   }
 }
 
-// No unplaced device would fit on a phase if that phase's less important devices were taken off.
+// No unplaced device would fit on a phase that it may use, if that phase's less important devices
+// were taken off.
 pub spec fn Plan.passes_over_none(self, ratings: Ratings) -> Bool {
   every device in @unplaced {
     every index in 0..3 {
-      staying(@phases[index].devices, level_of(device)) + device.current.units
-        > ratings[index].units
+      if may_use(device, index) {
+        staying(@phases[index].devices, level_of(device)) + device.current.units
+          > ratings[index].units
+      }
     }
   }
+}
+
+// The claims mustn't rely on can_go_on, which they check.
+spec fn may_use(device: Device, index: Int) -> Bool {
+  if device.phase is some(number) { index == number - 1 } else { true }
 }
 
 // A device's priority, with none as 10. The claims mustn't rely on rank_of, which they check.

@@ -220,8 +220,22 @@ fn as_priority(amount: Amount) -> Priority? { Priority.of((try amount.rounded).t
 // The phase that the record or any of its parts names. `earlier` is the one that the device's
 // earlier fields named, which these have to agree with.
 pub fn phase_of(record: Record, place: Place, earlier: PhaseNumber?) -> PhaseNumber? fails Refusal {
+  claim succeeds == draws.has_sound_phases(:record(record), earlier)
+  claim if fails refusal { refusal.place.is_in_same_record(place) }
+  claim if succeeds {
+    every number in 1..=3 {
+      (result == number) == (earlier == number or draws.names(:record(record), number))
+    }
+  }
+
   var phase = earlier
-  for field in record.fields {
+  for done, field in record.fields {
+    invariant not record.fields[..done].any(each => draws.field_names(each, draws.bad_phase))
+    invariant every number in 1..=3 {
+      (phase == number)
+        == (earlier == number or record.fields[..done].any(each => draws.field_names(each, number)))
+    }
+
     if field.value is :record(_) | :list(_) {
       phase = phase_of_parts(field.value, place, phase) catch refusal {
         fail refusal.under(field.name)
@@ -240,10 +254,24 @@ pub fn phase_of(record: Record, place: Place, earlier: PhaseNumber?) -> PhaseNum
 }
 
 fn phase_of_parts(value: Value, place: Place, earlier: PhaseNumber?) -> PhaseNumber? fails Refusal {
+  claim succeeds == draws.has_sound_phases(value, earlier)
+  claim if fails refusal { refusal.place.is_in_same_record(place) }
+  claim if succeeds {
+    every number in 1..=3 {
+      (result == number) == (earlier == number or draws.names(value, number))
+    }
+  }
+
   var phase = earlier
   match value {
     :record(part) => phase = phase_of(part, place, earlier)
     :list(items) => for index, item in items {
+      invariant not items[..index].any(each => draws.names(each, draws.bad_phase))
+      invariant every number in 1..=3 {
+        (phase == number)
+          == (earlier == number or items[..index].any(each => draws.names(each, number)))
+      }
+
       phase = phase_of_parts(item, place, phase) catch refusal { fail refusal.under("[{index}]") }
     }
     :absent | :number(_) | :text(_) => {}
