@@ -2,7 +2,7 @@
 A Stet package that spreads equipment across a three-phase supply, so that no phase trips. You tag the
 fields of your own record types with their units. It converts each load to amperes, puts whole devices
 on phases as evenly as it can, and lists any that don't fit. If the supply is short, it keeps what you
-say matters most.
+say matters most, and equipment that can't be moved stays on the phase that it's wired to.
 
 Add it with `stet add DIR power/phases`, where DIR is this folder.
 
@@ -60,6 +60,7 @@ needs a tag or a `skip`. If the type has private fields and is used from another
 | `:power_factor` | a number above 0 and at most 1 | |
 | `:name` | text | |
 | `:priority` | an integer from 1 to 9 | |
+| `:phase` | an integer: 1, 2 or 3 | |
 
 A number can be any integer, float or Decimal, and any field can be optional. **A device's ratings are
 added up,** so if a plate gives the same load in both watts and amperes, fill in or tag only one. A device
@@ -119,29 +120,77 @@ check one that comes from outside with `phases.Priority.of(number)`, which is no
 entry's `placed` and `unplaced` each have a `count` and a `current()`. That's none only over 9.2 billion
 amperes, and `nanoamperes` is exact even then.
 
+## Ties
+A `:phase` field ties a device to L1, L2 or L3, and a blank one ties nothing. The other devices are
+spread around the tied ones.
+
+```stet
+import power/phases
+
+data Fixture { label: Text, amps: Int, wired_to: Int? = none }
+Fixture is phases.Rated { label as :name, amps as :amperes, wired_to as :phase }
+
+fn describe(device: phases.Device) -> Text {
+  if device.phase is some(number) { "{device.name} (tied to L{number})" } else { device.name }
+}
+
+fn main() {
+  var inventory = phases.Inventory(230)
+  inventory.add([
+    Fixture { label: "Dimmer rack", amps: 10, wired_to: 3 },
+    Fixture { label: "Chiller", amps: 7, wired_to: 3 },
+    Fixture { label: "Urn", amps: 6 },
+    Fixture { label: "Hazer", amps: 5 },
+    Fixture { label: "Follow spot", amps: 5 },
+    Fixture { label: "Desk", amps: 4 },
+  ])
+
+  plan = inventory.plan([16, 16, 16])
+  for index, phase in plan.phases {
+    names = phase.devices.map(describe)
+    Console.print("L{index + 1}: {F64(phase.current).to_fixed(1)} A [{names.join(", ")}]")
+  }
+
+  for device in plan.unplaced { Console.print("No room for {describe(device)}") }
+}
+```
+```text
+L1: 10.0 A [Urn, Desk]
+L2: 10.0 A [Hazer, Follow spot]
+L3: 10.0 A [Dimmer rack (tied to L3)]
+No room for Chiller (tied to L3)
+```
+**A tied device is on its own phase or is unplaced,** however much room the other two have. A tie doesn't
+make it more important, so give it a priority too if it has to stay on.
+
+A part that names a phase, at any depth, ties its whole device. `device.phase` is the phase that a device
+is tied to, or none, whichever phase a plan puts it on.
+
 ## Refusals
 A fault in a type stops your build, at that field. That covers a field with no tag, `:watts` in a
-type that has no `:power_factor`, and `:priority` on two fields or on one that isn't an integer.
+type that has no `:power_factor`, and `:priority` or `:phase` on two fields or on one that isn't an
+integer.
 
     main.stet:3:40: error: refused: Heater.weight has no unit tag. Tag it, or skip it if it isn't a load.
 
 A fault in a value makes `add` fail with a `Refusal`, and none of that list is added. That covers watts
 whose power factor is none or out of range, a rating that's negative, not finite or too large, a
-record with no rating filled in, and a priority outside 1 to 9. A Refusal has a `place` and a `reason`, and
-prints like this.
+record with no rating filled in, a priority outside 1 to 9, and a phase outside 1 to 3. It also covers a
+device that names two different phases, at the first field that disagrees with an earlier one. A Refusal
+has a `place` and a `reason`, and prints like this.
 
     Motor[0].input (Hoist): a rating in watts needs a power factor
 
 ## Plans
 Each of `plan.phases` has its `devices`, `current` and `rating`, and `plan.unplaced` has the rest. A device
-has a `name`, a `current`, a `priority` and an `id`, which counts from 0 in the order of adding. Currents
-are exact decimals with nine places. For a breaker's rating that's read at run time, use
+has a `name`, a `current`, a `priority`, a `phase` and an `id`, which counts from 0 in the order of adding.
+Currents are exact decimals with nine places. For a breaker's rating that's read at run time, use
 `phases.Amperes.read(text)` and then `phases.Current.of(amperes)`. `Volts` and `Voltage` work the same way.
 
-The best plan leaves out the least current of priority 1, then the least of priority 2, and so on, with
-the devices that have none last. Then it has the smallest gap, in amperes, between its heaviest and
-lightest phases. At each priority, leaving out a little less only by rounding, a milliampere at most,
-doesn't count.
+Of the plans that respect the ties, the best leaves out the least current of priority 1, then the least of
+priority 2, and so on, with the devices that have none last. Then it has the smallest gap, in amperes,
+between its heaviest and lightest phases. At each priority, leaving out a little less only by rounding, a
+milliampere at most, doesn't count.
 
 No known method finds the best plan quickly for every inventory, so the search stops after a set
 effort, which takes about a tenth of a second, or up to half a second with mixed priorities.
@@ -154,8 +203,9 @@ plan.
 For every plan that's returned:
 - Each device in the inventory is on exactly one phase or in the unplaced list, whole.
 - Each phase's current is exactly the sum of its devices' currents, and isn't over the rating that you gave.
-- No unplaced device would fit in the room that any phase has left, even if that phase's less important
-  devices were taken off. That holds at any effort.
+- A tied device is never on another phase. That holds at any effort.
+- No unplaced device would fit in the room that's left on a phase that it can go on, even if that phase's
+  less important devices were taken off. That holds at any effort too.
 - The summary has one entry for each priority in the plan, in order. Each entry has the exact counts and
   `nanoamperes` of the devices with that priority, and what's placed adds up to the three phases' totals.
 
@@ -167,20 +217,23 @@ For every `add`, starting from the fields that were found in your records, round
 - A device's current is the sum of all its ratings and its parts' ratings. Each is converted by its own
   tag's formula and power factor, at the inventory's voltage, and is rounded down to the nanoampere.
 - A device's priority is the most important of its record's, or else the list's, and its parts'.
+- A device is tied to the phase that its record or any of its parts names, and to none if they name none.
 - It refuses for the faults in a value that are listed under Refusals, and for nothing else. So watts with
   no power factor are always refused, even in a part.
 - A lower power factor never gives a lower current.
 
 The check of a type's tags only passes if every field that isn't skipped has a tag that suits what it
-holds, and any `:watts` have just one `:power_factor`, and there's at most one `:priority`.
+holds, and any `:watts` have just one `:power_factor`, and there's at most one `:priority` and one
+`:phase`.
 
 **The proofs stop at your types.** That every tagged field is found, with its tag and all its digits, is
-proved for the one type in proved.stet, whose numbers are Decimals with nine places. It has no priority.
+proved for the one type in proved.stet, whose numbers are Decimals with nine places. It has no priority
+or phase.
 
 These are only tested:
 - Finding the fields of other types, lists of parts included, and rounding other kinds of number. Nested
   records at any voltage are compared with a model that reads each field by hand.
-- Finding a priority's field, and turning a summary's `nanoamperes` into its `current()`.
+- Finding a priority's or a phase's field, and turning a summary's `nanoamperes` into its `current()`.
 - Picking out a device's name, and which field and reason a refusal gives.
 - Telling whether a field holds an integer, another number, text or records, and that a fault in a type
   stops your build.
@@ -192,6 +245,12 @@ These are only tested:
 - The same with mixed priorities. Plans for up to 6 devices are compared with trying every arrangement,
   margins included. Of 200 plans for 18 to 90 devices in round watts, all match an exact model, though
   most of the larger ones can't say so. 200,000 devices are planned in under two seconds.
+- The same with ties. Plans for up to 6 devices are compared with trying every arrangement, and 200 plans
+  for 18 to 90 devices in round watts all match an exact model, though most of the larger ones can't say
+  so. Plans for 300 to 200,000 small devices come within one device of what could be done if current could
+  be poured like water, and 200,000 take under two seconds.
+- That an inventory with no tied device gets the plan that it got before there were ties, for 1,200
+  inventories of up to 300 devices.
 - That a plan's lists are in the order that devices were added.
 - That reading and planning don't panic, for up to a million devices. Indexes and sums that aren't proved
   safe are checked at run time. Parts nested tens of thousands deep can run out of memory.
