@@ -112,3 +112,11 @@ test "many important devices move over for less important tied ones, but aren't 
   plan = inventory.plan([100, 100, 100], effort: each(0, 100_000))
   expect plan.summary().map(entry => entry.placed.count) == [70, 88, 2]
 }
+
+test "every device can be tied, wherever the search is stopped" {
+  var inventory = inventory_of([(6, 1), (6, 1), (4, 1), (0, 2), (3, 3)])
+  inventory.add([Load { amps: 3, leg: 3 }], each<Priority?>(none, 1))
+  for effort in 0..400 {
+    expect totals(inventory.plan([10, 10, 10], effort)) == [10, 0, 6]
+  }
+}
