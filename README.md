@@ -173,11 +173,15 @@ integer.
 
     main.stet:3:40: error: refused: Heater.weight has no unit tag. Tag it, or skip it if it isn't a load.
 
-A fault in a value makes `add` fail with a `Refusal`, and none of that list is added. That covers watts
-whose power factor is none or out of range, a rating that's negative, not finite or too large, a
-record with no rating filled in, a priority outside 1 to 9, and a phase outside 1 to 3. It also covers a
-device that names two different phases, at the first field that disagrees with an earlier one. A Refusal
-has a `place` and a `reason`, and prints like this.
+A fault in a value makes `add` fail with a `Refusal`, and none of that list is added. These are the faults,
+whether they're in a record or in one of its parts:
+- Watts whose power factor is none or out of range.
+- A rating that's negative, not finite or too large, or a device whose whole current is too large.
+- No rating filled in.
+- A priority outside 1 to 9, or a phase outside 1 to 3.
+- Two different phases in one device. It's refused at the first field that disagrees with an earlier one.
+
+A Refusal has a `place` and a `reason`, and prints like this.
 
     Motor[0].input (Hoist): a rating in watts needs a power factor
 
@@ -200,57 +204,58 @@ it's false, there may be a more even plan, or one that places more of some prior
 plan.
 
 ## What's proved
-For every plan that's returned:
+For every plan that's returned, at any effort:
 - Each device in the inventory is on exactly one phase or in the unplaced list, whole.
 - Each phase's current is exactly the sum of its devices' currents, and isn't over the rating that you gave.
-- A tied device is never on another phase. That holds at any effort.
-- No unplaced device would fit in the room that's left on a phase that it can go on, even if that phase's
-  less important devices were taken off. That holds at any effort too.
+- A tied device is on its own phase or is unplaced.
+- No unplaced device would fit on a phase that it can go on, even if that phase's less important devices
+  were taken off. It might still fit if other devices changed phases, and looking for such moves is only
+  tested. So when `is_best` is false, an important device may be left out needlessly while less important
+  ones are on.
 - The summary has one entry for each priority in the plan, in order. Each entry has the exact counts and
   `nanoamperes` of the devices with that priority, and what's placed adds up to the three phases' totals.
 
 Planning never loops forever.
 
-For every `add`, starting from the fields that were found in your records, rounded to nine places:
+For every `add`, once your records' fields have been found and their numbers rounded to nine places:
 - It keeps the earlier devices, and adds one for each record, in order, with an id of its own. If it
   refuses, it adds none, and gives the index of the first record at fault.
 - A device's current is the sum of all its ratings and its parts' ratings. Each is converted by its own
   tag's formula and power factor, at the inventory's voltage, and is rounded down to the nanoampere.
-- A device's priority is the most important of its record's, or else the list's, and its parts'.
+- A device takes the most important priority that its record or any of its parts gives. If the record
+  gives none of its own, the list's counts in its place.
 - A device is tied to the phase that its record or any of its parts names, and to none if they name none.
-- It refuses for the faults in a value that are listed under Refusals, and for nothing else. So watts with
-  no power factor are always refused, even in a part.
+- It refuses every fault in a value that's listed under Refusals, and nothing else. So watts with no power
+  factor are always refused, even in a part.
 - A lower power factor never gives a lower current.
 
-The check of a type's tags only passes if every field that isn't skipped has a tag that suits what it
-holds, and any `:watts` have just one `:power_factor`, and there's at most one `:priority` and one
-`:phase`.
+A type's tags only pass their check if:
+- Every field that isn't skipped has a tag that suits what it holds.
+- A type with `:watts` has a `:power_factor`.
+- No two fields share `:power_factor`, `:priority` or `:phase`.
 
-**The proofs stop at your types.** That every tagged field is found, with its tag and all its digits, is
-proved for the one type in proved.stet, whose numbers are Decimals with nine places. It has no priority
-or phase.
+**Reading the fields of your own types is only tested,** and the rules for `add` and for tags all depend on
+it. That means finding each field and its tag, telling what kind of value it holds, and rounding its
+number. Finding and rounding are proved for just one sample type, in proved.stet, which has no integer or
+float rating, list of parts, priority or phase. The tests compare nested records, at any voltage, with a
+model that reads each field by hand.
 
-These are only tested:
-- Finding the fields of other types, lists of parts included, and rounding other kinds of number. Nested
-  records at any voltage are compared with a model that reads each field by hand.
-- Finding a priority's or a phase's field, and turning a summary's `nanoamperes` into its `current()`.
-- Picking out a device's name, and which field and reason a refusal gives.
-- Telling whether a field holds an integer, another number, text or records, and that a fault in a type
-  stops your build.
-- How even a plan is, how much it places, and `is_best`. Plans for up to 7 devices are compared with trying
-  every arrangement, and 600 plans for 20 to 100 devices of two to eight sizes with two exact models.
-  Of those, 595 are the best there is, including all where everything fits, and the rest are within 1% of
-  the supply. None is wrongly called the best. Large inventories with more sizes than that have no model.
-  Small plans at four voltages are compared with the best for their true, unrounded loads.
-- The same with mixed priorities. Plans for up to 6 devices are compared with trying every arrangement,
-  margins included. Of 200 plans for 18 to 90 devices in round watts, all match an exact model, though
-  most of the larger ones can't say so. 200,000 devices are planned in under two seconds.
-- The same with ties. Plans for up to 6 devices are compared with trying every arrangement, and 200 plans
-  for 18 to 90 devices in round watts all match an exact model, though most of the larger ones can't say
-  so. Plans for 300 to 200,000 small devices come within one device of what could be done if current could
-  be poured like water, and 200,000 take under two seconds.
+These are only tested too:
+- A device's name, which field and reason a refusal gives, and that a fault in a type stops your build.
+- Turning a summary's `nanoamperes` into its `current()`.
+- That a plan's lists are in the order that devices were added.
+- How even a plan is, how much it places, and `is_best`. No plan in these tests is wrongly called the best.
+  - Plans for up to 7 devices, or 6 with priorities or ties, are compared with trying every arrangement.
+    Small plans at four voltages are also compared with the best for their true, unrounded loads.
+  - Of 600 plans for 20 to 100 devices of two to eight sizes, 595 are the best there is, including all
+    where everything fits. The rest miss it by at most 1% of the supply.
+  - For 18 to 90 devices in round watts, 200 plans with priorities and 200 with ties are all the best there
+    is, though `is_best` is false for most of the larger ones.
+  - Plans for 300 to 200,000 small devices, some of them tied, come within one device of what could be done
+    if current could be poured like water. Other large inventories of many sizes aren't compared with the
+    best.
+- That 200,000 devices are planned in under two seconds, with priorities or ties too.
 - That an inventory with no tied device gets the plan that it got before there were ties, for 1,200
   inventories of up to 300 devices.
-- That a plan's lists are in the order that devices were added.
 - That reading and planning don't panic, for up to a million devices. Indexes and sums that aren't proved
   safe are checked at run time. Parts nested tens of thousands deep can run out of memory.
