@@ -42,3 +42,42 @@ filled one is already settled. A power factor of 80 passes if no watts use it. P
   `stet prove` still passes.
 - `:phase` on a Bool, a Char or a variant does stop the build, and the error names the field. But it points
   at the `is Rated` line, and doesn't say that a phase has to be an integer.
+
+## 2027-01-07, at da94094 (a second look)
+**No bug found.** The two gaps above are still the owner's to decide.
+
+### What was tried
+This looked where the review above didn't, again through callers that weren't committed.
+- 6,000 inventories of 11 to 45 devices, with ties and priorities together, unequal or 0 A breakers and
+  seven voltages from 100 to 277 V, against an exact model of their true loads. All 3,561 plans at the
+  usual effort were the best, and none at a lower effort was wrongly called so. At the usual effort,
+  `is_best` was true for every plan of up to 18 devices.
+- 14,000 inventories built from a known plan, with small lamps beside very large devices, tied and untied,
+  and often with less important load that can't all fit. No device of the known plan was left out. Of
+  2,500 whose known plan was even, 11 were less so, by about a thousandth of a breaker at most.
+- 160 more of about 150,000 to 215,000 devices, some of them thousands of times the size of the rest. No
+  device of the known plan was left out, and the slowest took 0.53 s.
+- 560 inventories planned again at ten times the effort, and 300 of those with the list reversed and with
+  L1 and L3 exchanged. No plan that was called the best was beaten in those 300.
+- About 25 callers' types: generic ones, private fields in another module, records decoded from JSON,
+  fields called `kind`, `value` and `tags`, a method called `value`, and a field that's tagged twice.
+  Tuples, arrays and nested lists of parts stop the build, and none is silently left uncounted.
+- README.md's way to read a breaker's rating from text, on odd text. `stet release` and `stet prove deps`
+  in a project that adds the package.
+
+### Known gaps, for the owner to decide
+3. **A power factor that nothing uses is ignored, with no warning.** Tag `power as :watts_at(1)` and
+   `pf as :power_factor`, and add 2,300 W with a `pf` of 0.5 at 230 V. It counts as 10 A, though at the
+   record's own power factor it draws 20 A, and would trip a 16 A breaker. The same happens if the `pf` is
+   on a record and the `:watts_at` is in its part. That follows README.md's table, but it's an easy slip
+   when a `pf` is added to the README's Heater. Should a type with both `:watts_at` and `:power_factor`,
+   and no `:watts`, stop the build?
+
+### Smaller things
+- More effort can give a slightly worse plan, as it did for 23 of the 560, by 164 W at most. At 230 V on
+  200 A breakers, take 72 devices of 575 W at priority 1, 459 of 150 W at 2, and 534 of 130 W and 120 of
+  575 W at 3, at a power factor of 1. The usual effort fills all three phases exactly, and ten times as
+  much places 30 W less. `is_best` is false for both.
+- A name that's empty text counts as a name. The device's name is then empty, where none would give
+  `Heater[0]`, and a refusal prints as `Heater[0].power (): …`.
+- One plan for 377 devices of mixed priorities took 0.76 s, where README.md says up to half a second.
