@@ -87,6 +87,26 @@ refused 'data Fan { motor: F64, leg: Int, line: u8? }
 Fan is phases.Rated { motor as :amperes, leg as :phase, line as :phase }' "$fans" \
   'caller.stet:2:24: error: refused: Fan.leg shares a tag that only one field can have'
 
+# None of these types' own watts use their power factor, so their load would be counted at another.
+for type in 'F64' 'F64?'; do
+  refused "data Fan { motor: F64, pf: $type }
+Fan is phases.Rated { motor as :watts_at(1), pf as :power_factor }" "$fans" \
+    'caller.stet:2:24: error: refused: Fan.pf is an unused power factor'
+done
+
+refused 'data Fan { motor: F64, pf: F64 }
+Fan is phases.Rated { motor as :watts_at(1), pf as :power_factor }
+data Rig { fans: List<Fan> }
+Rig is phases.Rated { fans as :parts }' 'List<Rig>()' 'Fan.pf is an unused power factor'
+
+for type in 'Fan' 'Fan?' 'List<Fan>'; do
+  refused "data Rig { pf: F64, fans: $type }
+Rig is phases.Rated { pf as :power_factor, fans as :parts }
+$fan
+Fan is phases.Rated { motor as :watts_at(1); skip lamp }" 'List<Rig>()' \
+    'caller.stet:2:12: error: refused: Rig.pf is an unused power factor'
+done
+
 # A list's priority that's out of range stops the build, or the program if it's only known then.
 tagged_fan="$fan
 Fan is phases.Rated { motor as :amperes; skip lamp }"
