@@ -50,6 +50,11 @@ pub fn checked_tags(record: Str, columns: [Column]) -> List<Tag> fails Refused {
     columns.any(column => column.tag == :power_factor)
   }
 
+  // A power factor that's stated is either used, or couldn't matter to anything that's counted.
+  claim if succeeds and columns.any(column => column.tag == :power_factor) {
+    columns.any(column => column.tag == :watts) or columns.all(column => column.holds_no_watts())
+  }
+
   // A load that's tagged on text, say, would never be counted.
   claim if succeeds {
     every column in columns { column.holds_what_its_tag_needs() }
@@ -93,6 +98,10 @@ spec fn Column.holds_what_its_tag_needs(self) -> Bool {
     some(:priority | :phase) => @kind == :integer
     some(_) => @kind == :integer or @kind == :number
   }
+}
+
+spec fn Column.holds_no_watts(self) -> Bool {
+  @tag is some(:amperes | :volt_amperes | :power_factor | :name | :priority | :phase)
 }
 
 fn fault(column: Column, columns: [Column]) -> Text? {
