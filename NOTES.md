@@ -19,6 +19,8 @@ None.
    is given. Any other device can go on all three.
 10. Ties cost nothing if I don't use them. An inventory with no tied device gets the plan that it got
     before there were ties, as fast.
+11. A type whose power factor field is used by none of its own watts never counts watts at another
+    factor. If it has parts or watts at a fixed factor, it doesn't build.
 
 ## Other rules
 - Ratings and power factors are read to nine decimal places: to the nearest, with a tie going to the
@@ -26,7 +28,8 @@ None.
 - A current rounds down, to the nanoampere, so that six 400 W lamps at 120 V do fit a 20 A breaker. A
   phase's unrounded current can therefore pass its rating by less than a nanoampere for each rating on it.
 - A rating or a device's current over about 9.2 billion can't be held, and is refused as too large.
-- A power factor is only checked where a rating in watts uses it.
+- A power factor's value is only checked where a rating in watts uses it. Whether the field is unused goes
+  by the type, so a `:watts` field that's blank still counts as using it.
 - Each list of devices in a plan is in the order that they were added.
 - Evenness is in amperes. So where one breaker is smaller, its phase may be filled right to its rating
   while the others have room to spare.

@@ -169,7 +169,9 @@ is tied to, or none, whichever phase a plan puts it on.
 ## Refusals
 A fault in a type stops your build, at that field. That covers a field with no tag, `:watts` in a
 type that has no `:power_factor`, and `:priority` or `:phase` on two fields or on one that isn't an
-integer.
+integer. It also covers a `:power_factor` in a type that has `:watts_at` or `:parts` but no `:watts` of its
+own, since those never use it. Put the field in the same record as its watts and tag those `:watts`, or
+skip it.
 
     main.stet:3:40: error: refused: Heater.weight has no unit tag. Tag it, or skip it if it isn't a load.
 
@@ -232,6 +234,7 @@ For every `add`, once your records' fields have been found and their numbers rou
 A type's tags only pass their check if:
 - Every field that isn't skipped has a tag that suits what it holds.
 - A type with `:watts` has a `:power_factor`.
+- A type with a `:power_factor` has `:watts` of its own, or else has no `:watts_at` and no `:parts`.
 - No two fields share `:power_factor`, `:priority` or `:phase`.
 
 **Reading the fields of your own types is only tested,** and the rules for `add` and for tags all depend on

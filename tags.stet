@@ -70,6 +70,9 @@ pub fn checked_tags(record: Str, columns: [Column]) -> List<Tag> fails Refused {
       or columns.all(column => column.tag is some(:name | :power_factor | :priority | :phase))
       or (columns.any(column => column.tag == :watts)
         and not columns.any(column => column.tag == :power_factor))
+      or (columns.any(column => column.tag == :power_factor)
+        and not columns.any(column => column.tag == :watts)
+        and columns.any(column => column.tag is some(:watts_at(_) | :parts)))
       or columns.count(column => column.tag == :power_factor) > 1
       or columns.count(column => column.tag == :name) > 1
       or columns.count(column => column.tag == :priority) > 1
@@ -79,6 +82,15 @@ pub fn checked_tags(record: Str, columns: [Column]) -> List<Tag> fails Refused {
   for column in columns {
     if fault(column, columns) is some(why) {
       fail Refused { message: "{record}.{column.name} {why}.", at: column.place }
+    }
+  }
+
+  // This comes after the fields' own faults, since one with no tag may be the watts that it's for.
+  if unused_power_factor(columns) is some(column) {
+    fail Refused {
+      message: "{record}.{column.name} is an unused power factor, since :watts_at and parts have "
+        + "their own. Put it in the same record as its watts and tag those :watts, or skip it.",
+      at: column.place,
     }
   }
 
@@ -126,4 +138,12 @@ fn fault(column: Column, columns: [Column]) -> Text? {
   }
 
   none
+}
+
+// A power factor that no watts use, in a type that may count watts at another one. Nobody could
+// tell which of the two was meant.
+fn unused_power_factor(columns: [Column]) -> read Column? {
+  if columns.any(column => column.tag == :watts) { return none }
+  if not columns.any(column => column.tag is some(:watts_at(_) | :parts)) { return none }
+  columns.first_where(column => column.tag == :power_factor)
 }

@@ -24,6 +24,15 @@ test "watts need a power factor, which another field's fixed one doesn't give th
     == "Fan.motor is in watts but has no power factor. Tag a field :power_factor, or use :watts_at."
 }
 
+test "an unused power factor is refused with a remedy, unless its watts may only lack their tag" {
+  columns = [number("pf", :power_factor), number("heat", :watts_at(each(1, 0.9)))]
+  expect refusal(columns)
+    == "Fan.pf is an unused power factor, since :watts_at and parts have their own. "
+      + "Put it in the same record as its watts and tag those :watts, or skip it."
+  expect refusal(columns + [number("motor", none)])
+    == "Fan.motor has no unit tag. Tag it, or skip it if it isn't a load."
+}
+
 test "a record can't have two power factors" {
   columns = [number("motor", :watts), number("low", :power_factor), number("high", :power_factor)]
   expect refusal(columns) == "Fan.low shares a tag that only one field can have."
