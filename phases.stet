@@ -15,6 +15,7 @@ import ./plans
 import ./priorities
 import ./reading
 import ./search
+import ./standings
 import ./summaries
 import ./tags
 import ./units
@@ -149,4 +150,11 @@ pub fn Inventory.plan(self, ratings: Ratings, effort: Size = default_effort) -> 
 
   proposal = search.propose(@devices, ratings, effort)
   Plan { ..plans.assemble(@devices, ratings, proposal.choices), is_best: proposal.is_best }
+}
+
+// Whoever waits for a longer search is never handed a worse plan than the usual one.
+internal proof fn more_effort_is_never_worse(inventory: Inventory, ratings: Ratings, effort: Size) {
+  require effort > default_effort
+
+  claim not standings.is_worse(inventory.plan(ratings, effort), inventory.plan(ratings), ratings)
 }

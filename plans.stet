@@ -287,7 +287,7 @@ pub spec fn Plan.passes_over_none(self, ratings: Ratings) -> Bool {
 }
 
 // The claims mustn't rely on can_go_on, which they check.
-spec fn may_use(device: Device, index: Int) -> Bool {
+pub spec fn may_use(device: Device, index: Int) -> Bool {
   if device.phase is some(number) { index == number - 1 } else { true }
 }
 
