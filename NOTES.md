@@ -21,6 +21,7 @@ None.
     before there were ties, as fast.
 11. A type whose power factor field is used by none of its own watts never counts watts at another
     factor. If it has parts or watts at a fixed factor, it doesn't build.
+12. Asking for more than the usual effort never gives me a worse plan than the usual one.
 
 ## Other rules
 - Ratings and power factors are read to nine decimal places: to the nearest, with a tie going to the
@@ -38,6 +39,9 @@ None.
   milliampere of it, counts as leaving out the least. That goes for each priority in turn, but never
   excuses breaking rule 7. A device that's too large for every breaker that it can go on doesn't widen the
   margin. A gap may be that much over the smallest too.
+- Above the usual effort, the longer search's plan is compared with the usual one by the same margins, taken
+  from whichever leaves out less, and then by the exact gap. If they're level, I get the longer search's.
+  If the usual plan is known to be the best, there's no longer search.
 - `is_best` is false if the devices that could be placed total more than about nine million amperes,
   where the search's own sums stop being exact.
 - A part's `:name` is ignored, and a part with no rating filled in is refused as a device would be.

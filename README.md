@@ -202,8 +202,9 @@ No known method finds the best plan quickly for every inventory, so the search s
 effort, which takes about a tenth of a second, or up to half a second with mixed priorities.
 `plan.is_best` says whether it ruled out every better plan, as it usually does for up to 18 devices. If
 it's false, there may be a more even plan, or one that places more of some priority, or even everything.
-`plan(ratings, effort: 10 * phases.default_effort)` looks for longer. The same input always gives the same
-plan.
+`plan(ratings, effort: 10 * phases.default_effort)` looks for longer. Above the usual effort it makes the
+usual plan first, which adds that plan's time, and keeps it if the longer search ends with a worse one. The
+same input always gives the same plan.
 
 ## What's proved
 For every plan that's returned, at any effort:
@@ -218,6 +219,9 @@ For every plan that's returned, at any effort:
   `nanoamperes` of the devices with that priority, and what's placed adds up to the three phases' totals.
 
 Planning never loops forever.
+
+A plan at more than the usual effort is never worse than the usual one, by the order under Plans. That
+compares each with the usual plan alone, so ten times the effort may still do worse than twice.
 
 For every `add`, once your records' fields have been found and their numbers rounded to nine places:
 - It keeps the earlier devices, and adds one for each record, in order, with an id of its own. If it

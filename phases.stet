@@ -132,7 +132,8 @@ spec fn stands_for(
 }
 
 // Places as much of the load as it can under the ratings of L1, L2 and L3, as evenly as it can.
-// `effort` is roughly how many steps it may spend on looking for a better plan.
+// `effort` is roughly how many steps it may spend on looking for a better plan. More than the
+// default also costs a search at the default, whose plan it never does worse than.
 pub fn Inventory.plan(self, ratings: Ratings, effort: Size = default_effort) -> Plan {
   claim result.lists_each_once(@devices)
   claim plans.keeps_ties(result.phases)
@@ -148,6 +149,15 @@ pub fn Inventory.plan(self, ratings: Ratings, effort: Size = default_effort) -> 
     }
   }
 
+  first = @searched(ratings, min(effort, default_effort))
+  if effort <= default_effort or first.is_best { return first }
+
+  // A longer search doesn't retrace a shorter one's steps, so it can end somewhere worse.
+  longer = @searched(ratings, effort)
+  if standings.loses_to(longer, first, ratings) { first } else { longer }
+}
+
+fn Inventory.searched(self, ratings: Ratings, effort: Size) -> Plan {
   proposal = search.propose(@devices, ratings, effort)
   Plan { ..plans.assemble(@devices, ratings, proposal.choices), is_best: proposal.is_best }
 }
@@ -156,5 +166,9 @@ pub fn Inventory.plan(self, ratings: Ratings, effort: Size = default_effort) -> 
 internal proof fn more_effort_is_never_worse(inventory: Inventory, ratings: Ratings, effort: Size) {
   require effort > default_effort
 
-  claim not standings.is_worse(inventory.plan(ratings, effort), inventory.plan(ratings), ratings)
+  claim if inventory.plan(ratings) returns usual {
+    if inventory.plan(ratings, effort) returns longer {
+      not standings.is_worse(longer, usual, ratings)
+    }
+  }
 }

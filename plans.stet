@@ -44,6 +44,10 @@ internal fn Device.can_go_on(self, index: PhaseIndex) -> Bool {
   @phase is none or @phase == index + 1
 }
 
+internal fn Device.suits_a_breaker(self, ratings: Ratings) -> Bool {
+  phase_indexes.any(index => @can_go_on(index) and @current <= ratings[index])
+}
+
 fn can_take(phases: [Phase; 3], index: PhaseIndex, device: Device) -> Bool {
   device.can_go_on(index) and phases[index].has_room_for(device)
 }

@@ -5,7 +5,7 @@ import random
 import ./currents { Currents, exact_limit, nanoamperes }
 import ./exhaustive { Puzzle }
 import ./layouts { Goal, Layout, Load, Score, Tally, passes_over }
-import ./plans { Device, PhaseIndex, Ratings, phase_indexes }
+import ./plans { Device, PhaseIndex, Ratings }
 import ./priorities { Rank, rank_count, rank_of }
 import ./units { Current }
 
@@ -40,7 +40,7 @@ pub fn propose(devices: [Device], ratings: Ratings, effort: Size = default_effor
   order.reserve(devices.size)
   for at, device in devices {
     sizes.push(device.current)
-    if not suits_a_breaker(device, ratings) { continue }
+    if not device.suits_a_breaker(ratings) { continue }
 
     order.push(at)
     if device.priority != devices[order[0]].priority { is_mixed = true }
@@ -73,10 +73,6 @@ pub fn propose(devices: [Device], ratings: Ratings, effort: Size = default_effor
   var choices = List<PhaseIndex?>.filled(devices.size, none)
   for position, at in order { choices[at] = found.choices[position] }
   Proposal { choices, is_best: found.is_best and is_exact }
-}
-
-fn suits_a_breaker(device: Device, ratings: Ratings) -> Bool {
-  phase_indexes.any(index => device.can_go_on(index) and device.current <= ratings[index])
 }
 
 // The loads all have rank 0.

@@ -1,5 +1,37 @@
 // Which of two plans for the same devices and breakers is the better, by README.md's order.
 import ./plans { Device, Plan, Ratings, level_of, may_use }
+import ./priorities { rank_count, rank_of }
+
+pub fn loses_to(plan: Plan, other: Plan, ratings: Ratings) -> Bool {
+  claim result == is_worse(plan, other, ratings)
+
+  (ours, theirs) = (shortfalls(plan, ratings), shortfalls(other, ratings))
+  for rank in 0..rank_count {
+    margin = min(min(ours[rank], theirs[rank]) / 1_000_000, 1_000_000)
+    if (ours[rank] - theirs[rank]).abs() > margin { return ours[rank] > theirs[rank] }
+  }
+
+  spread(plan) > spread(other)
+}
+
+// The nanoamperes that are left out of each rank.
+fn shortfalls(plan: Plan, ratings: Ratings) -> [i128; rank_count] {
+  claim every rank in 0..rank_count { result[rank] == left_out(plan, ratings, rank + 1) }
+
+  var totals = [i128(0); rank_count]
+  for device in plan.unplaced {
+    if device.suits_a_breaker(ratings) { totals[rank_of(device.priority)] += device.current.units }
+  }
+
+  totals
+}
+
+fn spread(plan: Plan) -> Int {
+  [l1, l2, l3] = plan.phases
+  (
+    max(l1.current, max(l2.current, l3.current)) - min(l1.current, min(l2.current, l3.current))
+  ).units
+}
 
 // It leaves out more at the first priority where they differ by more than rounding. If there's no
 // such priority, it's less even.
