@@ -1,0 +1,23 @@
+// How a device comes by its name.
+import phases { Inventory, Refusal }
+
+data Heater { label: Text, power: Int = 2000 }
+Heater is phases.Rated { label as :name, power as :watts_at(1) }
+
+fn names_of(heaters: [Heater]) -> List<Text> {
+  var inventory = Inventory(230)
+  inventory.add(heaters)
+  inventory.devices.map(device => device.name)
+}
+
+test "a device with a blank name is called by its place, and any other name is kept exactly" {
+  heaters = ["Urn", "", "  ", " Urn "].map(label => Heater { label })
+  expect names_of(heaters) == ["Urn", "Heater[1]", "Heater[2]", " Urn "]
+}
+
+test "a refusal's place leaves out a blank name" {
+  heaters = [Heater { label: "Urn" }, Heater { label: each("", "  "), power: -1 }]
+  expect names_of(heaters) fails Refusal(refusal)
+    and refusal.place.name is none
+    and "{refusal}" == "Heater[1].power: a rating is a finite number that's 0 or more, not -1"
+}
