@@ -21,3 +21,20 @@ test "a refusal's place leaves out a blank name" {
     and refusal.place.name is none
     and "{refusal}" == "Heater[1].power: a rating is a finite number that's 0 or more, not -1"
 }
+
+// Besides ASCII's, these are a no-break space, an ideographic space and a byte-order mark.
+const blanks: List<Text> = [" ", "\t", "\r\n", "\u{a0}", "\u{3000}", "\u{feff}"]
+const marks: List<Text> = ["a", "0", "-", "炉"]
+
+type Piece = Size where it < 10
+
+test "every device has a name that can be seen, which is its own if that can" (
+  labels: List<List<Piece>>,
+) {
+  pieces = blanks + marks
+  heaters = labels.map(label => Heater { label: label.map(at => pieces[at]).join("") })
+  for index, name in names_of(heaters) {
+    has_a_mark = labels[index].any(at => at >= blanks.size)
+    expect name == if has_a_mark { heaters[index].label } else { "Heater[{index}]" }
+  }
+}

@@ -122,8 +122,9 @@ fn check_add(edit inventory: Inventory, machines: [Machine]) -> Fault? {
   before = inventory.devices
   var expected = copy before
   for index, machine in machines {
+    label = if (machine.label else "").is_blank() { none } else { machine.label }
     drawn = machine.draw(inventory.voltage, "") catch fault {
-      place = Place { record: "Machine", index, name: machine.label, field: fault.field }
+      place = Place { record: "Machine", index, name: label, field: fault.field }
 
       // The reasons are compared as text, since they may hold a NaN.
       expect inventory.add(machines) fails Refusal(refusal)
@@ -133,7 +134,7 @@ fn check_add(edit inventory: Inventory, machines: [Machine]) -> Fault? {
       return fault
     }
 
-    name = machine.label else "Machine[{index}]"
+    name = label else "Machine[{index}]"
     expected.push(Device { id: expected.size, name, current: Amperes.units(Int(drawn)) })
   }
 
