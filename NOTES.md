@@ -44,6 +44,8 @@ None.
   If the usual plan is known to be the best, there's no longer search.
 - `is_best` is false if the devices that could be placed total more than about nine million amperes,
   where the search's own sums stop being exact.
+- White space in a name includes Unicode's other spaces, such as the no-break one, and the zero-width
+  ones, such as a byte-order mark.
 - A part's `:name` is ignored, and a part with no rating filled in is refused as a device would be.
 - A record with several faults is refused for its ratings first, then for a priority, and then for a phase.
 - A device's phases are read in the order that its type declares its fields, with each part read where it

@@ -64,7 +64,8 @@ needs a tag or a `skip`. If the type has private fields and is used from another
 
 A number can be any integer, float or Decimal, and any field can be optional. **A device's ratings are
 added up,** so if a plate gives the same load in both watts and amperes, fill in or tag only one. A device
-with no name is called by its place in its list, as in `Heater[1]`.
+with no name is called by its place in its list, as in `Heater[1]`. A name that's empty, or only white space,
+is no name, and any other is kept exactly.
 
 **An optional rating that's left blank beside a filled one is no load,** and there's no warning. A fogger
 whose heater is none counts only its pump. To make a rating compulsory, give its field a type that isn't

@@ -128,7 +128,9 @@ spec fn stands_for(
     and every number in 1..=3 {
       (device.phase == number) == draws.names(:record(record), number)
     }
-    and if record.tagged(:name)?.value is some(:text(name)) { device.name == name }
+    and if record.tagged(:name)?.value is some(:text(name)) and not name.is_blank() {
+      device.name == name
+    }
 }
 
 // Places as much of the load as it can under the ratings of L1, L2 and L3, as evenly as it can.

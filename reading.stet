@@ -52,7 +52,11 @@ pub fn place_of(record: Record, index: Size) -> Place {
   // A name that can't be seen wouldn't help anyone to find the device.
   claim if result.name is some(text) { not text.is_blank() }
 
-  name: Text? = if record.tagged(:name)?.value is some(:text(text)) { text } else { none }
+  name: Text? = match record.tagged(:name)?.value {
+    some(:text(text)) if not text.is_blank() => text
+    else => none
+  }
+
   Place { record: record.type_name, index, name }
 }
 
