@@ -56,6 +56,18 @@ Fan is phases.Rated { motor as :amperes }' "$fans" 'the part `is_hired` is a `Bo
 
 refused '' '[2000.0]' 'A device has to be a record, not a number'
 
+# A tuple has no fields to tag.
+no_tuples="A tuple can't be tagged, so a record type is needed"
+refused '' '[("Urn", 2000)]' "$no_tuples"
+
+rig='data Rig { lamp: F64, pair: (Text, Int) }'
+refused "$rig
+Rig is phases.Rated { lamp as :amperes, pair as :parts }" 'List<Rig>()' \
+  "caller.stet:2:23: error: refused: Rig.pair holds a tuple. $no_tuples"
+
+build "$rig
+Rig is phases.Rated { lamp as :amperes; skip pair }" 'List<Rig>()' || { cat $output; exit 1; }
+
 # If a load's tag were allowed on any of these, the field would never be counted.
 for type in 'List<F64>' 'List<F64>?' 'Text' 'Text?' 'Box<Text>'; do
   refused "data Fan { motor: F64, lamp: $type }
