@@ -26,6 +26,8 @@ refused() {
   grep -qF "$3" $output || { echo "Expected: $3"; cat $output; exit 1; }
 }
 
+one_error() { [ "$(grep -c ': error: ' $output)" = 1 ] || { cat $output; exit 1; }; }
+
 fan='data Fan { motor: F64, lamp: F64 }'
 fans='List<Fan>()'
 
@@ -67,6 +69,29 @@ Rig is phases.Rated { lamp as :amperes, pair as :parts }" 'List<Rig>()' \
 
 build "$rig
 Rig is phases.Rated { lamp as :amperes; skip pair }" 'List<Rig>()' || { cat $output; exit 1; }
+
+# However a tuple is held, it gets one error, which is at the field if there is one.
+for type in '(Int, Int)' '(Fan, Fan)' '(Int, Int)?' 'List<(Text, Int)>' 'Box<(Int, Int)>' 'Pair' \
+  'List<List<(Int, (Int, Int))>>'; do
+  types="$fan
+Fan is phases.Rated { motor as :amperes; skip lamp }
+type Pair = distinct (Text, Int)"
+  refused "$types" "List<$type>()" "$no_tuples"
+  one_error
+
+  for tag in 'pair as :parts' 'pair as :amperes' 'pair as :priority' ''; do
+    refused "data Rig { lamp: F64, pair: $type }
+Rig is phases.Rated { lamp as :amperes; $tag }
+$types" 'List<Rig>()' "caller.stet:2:23: error: refused: Rig.pair holds a tuple. $no_tuples"
+    one_error
+  done
+done
+
+# The compiler refuses a tuple that holds a Bool before the package sees it.
+refused '' '[("Urn", true)]' "$no_tuples"
+refused 'data Rig { lamp: F64, pair: (Text, Bool) }
+Rig is phases.Rated { lamp as :amperes, pair as :parts }' 'List<Rig>()' "$no_tuples"
+grep -qF 'the part `pair.1`' $output || { cat $output; exit 1; }
 
 # If a load's tag were allowed on any of these, the field would never be counted.
 for type in 'List<F64>' 'List<F64>?' 'Text' 'Text?' 'Box<Text>'; do
