@@ -172,7 +172,7 @@ A fault in a type stops your build, at that field. That covers a field with no t
 type that has no `:power_factor`, and `:priority` or `:phase` on two fields or on one that isn't an
 integer. It also covers a `:power_factor` in a type that has `:watts_at` or `:parts` but no `:watts` of its
 own, since those never use it. Put the field in the same record as its watts and tag those `:watts`, or
-skip it.
+skip it. A tuple can't be tagged, so it stops the build too, as a device or in a field that isn't skipped.
 
     main.stet:3:40: error: refused: Heater.weight has no unit tag. Tag it, or skip it if it isn't a load.
 

@@ -1,7 +1,7 @@
 // Takes any caller's record apart into plain values, each with the tag that its field was given.
 import type_parts { Optional, Refused }
 import ./amounts { Amount }
-import ./tags { Column, Kind, Tag, checked_tags }
+import ./tags { Column, Kind, Tag, checked_tags, no_tuples }
 
 pub type Value = absent | number(Amount) | text(Text) | record(Record) | list(List<Value>)
 pub data Record { type_name: Text, fields: List<Field> }
@@ -16,7 +16,7 @@ pub fn Record.tagged(self, tag: Tag) -> read Field? {
 pub trait Rated reads {
   note Tag
 
-  else "A tagged field holds a number, text, a record or a List of records. Skip any other field."
+  else "A tagged field holds a number, text, a record or a List of records. Skip any other field. A tuple can't be tagged, so a record type is needed in its place."
 
   internal const kind: Kind
   internal value(self) -> Value uses nothing
@@ -26,6 +26,7 @@ pub trait Rated reads {
 const kind_of_device<R: Rated>: Kind = only_a_record(R.kind)
 
 fn only_a_record(kind: Kind) -> Kind fails Refused {
+  if kind == :tuple { fail Refused { message: "{no_tuples}." } }
   if kind != :record {
     fail Refused { message: "A device has to be a record, not {kind.description}." }
   }
@@ -37,6 +38,12 @@ pub fn record_of<R: Rated>(device: R) -> Record {
   _ = kind_of_device<R>
   :record(record) = device.value() else panic("its kind says that it's a record")
   record
+}
+
+// A tuple meets Rated only so that it can be refused at the field that holds it.
+every tuple type is Rated {
+  kind = :tuple
+  fn value(self) -> Value { panic("a tuple stops the build") }
 }
 
 every record of Rated is Rated {
@@ -132,6 +139,11 @@ Optional<T: Rated> is Rated {
 }
 
 List<T: Rated> is Rated {
-  kind = if T.kind == :record { :records } else { :list }
+  kind = match T.kind {
+    :record => :records
+    :tuple => :tuple
+    else => :list
+  }
+
   fn value(self) -> Value { :list(@map(item => item.value())) }
 }

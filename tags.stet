@@ -21,7 +21,10 @@ pub table Kind | description: Str {
   record       | "a record"
   records      | "a list or an optional of records"
   list         | "a list of values that aren't records"
+  tuple        | "a tuple"  // Or a list or an optional of them.
 }
+
+pub const no_tuples = "A tuple can't be tagged, so a record type is needed in its place"
 
 // A field as its type declares it.
 pub data Column { name: Text, tag: Tag?, kind: Kind, place: Place? = none }
@@ -117,6 +120,14 @@ spec fn Column.holds_no_watts(self) -> Bool {
 }
 
 fn fault(column: Column, columns: [Column]) -> Text? {
+  claim if result is none and column.tag is some(:power_factor | :priority | :phase) {
+    columns.count(other => other.tag == column.tag) <= 1
+  }
+
+  if column.kind == :tuple {
+    return "holds a tuple. {no_tuples}, unless the field is skipped"
+  }
+
   tag = column.tag else return "has no unit tag. Tag it, or skip it if it isn't a load"
 
   if not suits(tag, column.kind) {
