@@ -48,6 +48,8 @@ None.
   ones, such as a byte-order mark.
 - A part's `:name` is ignored, and a part with no rating filled in is refused as a device would be.
 - A record with several faults is refused for its ratings first, then for a priority, and then for a phase.
+- A printed refusal leaves out any number from 2^53 to 2^127 away from zero, even one that was given as a
+  float. A Decimal of more than 15 digits is quoted as a float, so its last digits may differ.
 - A device's phases are read in the order that its type declares its fields, with each part read where it
   stands. The first that's out of range, or that disagrees with an earlier one, is the one refused.
 - A Decimal isn't an integer, so it can't hold a priority or a phase, even if it has no places.

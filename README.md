@@ -188,6 +188,9 @@ A Refusal has a `place` and a `reason`, and prints like this.
 
     Motor[0].input (Hoist): a rating in watts needs a power factor
 
+Where it quotes an integer, that's the one that you gave. It leaves out one that's 9007199254740992 or
+further from zero, since the `reason` only holds the nearest float.
+
 ## Plans
 Each of `plan.phases` has its `devices`, `current` and `rating`, and `plan.unplaced` has the rest. A device
 has a `name`, a `current`, a `priority`, a `phase` and an `id`, which counts from 0 in the order of adding.

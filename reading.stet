@@ -35,17 +35,24 @@ Refusal is Shown {
   fn text(self) -> Text {
     why = match @reason {
       :no_power_factor => "a rating in watts needs a power factor"
-      :bad_power_factor(found) => "a power factor is above 0 and at most 1, not {found}"
-      :bad_rating(found) => "a rating is a finite number that's 0 or more, not {found}"
+      :bad_power_factor(found) => "a power factor is above 0 and at most 1{quoted(found)}"
+      :bad_rating(found) => "a rating is a finite number that's 0 or more{quoted(found)}"
       :no_rating => "none of its ratings is given"
       :too_large => "the load is too large to count"
-      :bad_priority(found) => "a priority is a whole number from 1 to 9, not {found}"
-      :bad_phase(found) => "a phase is 1, 2 or 3, not {found}"
+      :bad_priority(found) => "a priority is a whole number from 1 to 9{quoted(found)}"
+      :bad_phase(found) => "a phase is 1, 2 or 3{quoted(found)}"
       :two_phases(earlier, found) => "the device is already tied to phase {earlier}, not {found}"
     }
 
     "{@place}: {why}"
   }
+}
+
+// An integer that's 2^53 or further from zero may have lost digits in becoming a float, so it's
+// left out. Beyond the widest integer, the number can only have been given as a float.
+fn quoted(found: F64) -> Text {
+  may_be_rounded = 9_007_199_254_740_992.0 <= found.abs() <= F64(i128.max_value())
+  if may_be_rounded { "" } else { ", not {found}" }
 }
 
 pub fn place_of(record: Record, index: Size) -> Place {
