@@ -17,11 +17,12 @@ None.
    three phases' totals.
 9. A tied device can only go on its own phase, and is never on another, however little effort the search
    is given. Any other device can go on all three.
-10. Ties cost nothing if I don't use them. An inventory with no tied device gets the plan that it got
-    before there were ties, as fast.
+10. Ties cost nothing if I don't use them. At the usual effort or less, an inventory with no tied device
+    gets the plan that it got before there were ties, as fast.
 11. A type whose power factor field is used by none of its own watts never counts watts at another
     factor. If it has parts or watts at a fixed factor, it doesn't build.
-12. Asking for more than the usual effort never gives me a worse plan than the usual one.
+12. Asking for more than the usual effort never gives me a worse plan than the usual one. That costs
+    nothing at the usual effort or less, where every inventory keeps its plan and its speed.
 
 ## Other rules
 - Ratings and power factors are read to nine decimal places: to the nearest, with a tie going to the

@@ -224,8 +224,10 @@ For every plan that's returned, at any effort:
 
 Planning never loops forever.
 
-A plan at more than the usual effort is never worse than the usual one, by the order under Plans. That
-compares each with the usual plan alone, so ten times the effort may still do worse than twice.
+A plan at more than the usual effort is never worse than the usual one, by the order under Plans. A
+difference in what's left out counts as rounding if it's at most a millionth of that, and at most a
+milliampere. Each is compared with the usual plan alone, so ten times the effort may still do worse than
+twice. That more effort can give a better plan is only tested.
 
 For every `add`, once your records' fields have been found and their numbers rounded to nine places:
 - It keeps the earlier devices, and adds one for each record, in order, with an id of its own. If it
@@ -252,7 +254,8 @@ float rating, list of parts, priority or phase. The tests compare nested records
 model that reads each field by hand.
 
 These are only tested too:
-- A device's name, which field and reason a refusal gives, and that a fault in a type stops your build.
+- A device's name, which field and reason a refusal gives, the number that it quotes, and that a fault in a
+  type stops your build.
 - Turning a summary's `nanoamperes` into its `current()`.
 - That a plan's lists are in the order that devices were added.
 - How even a plan is, how much it places, and `is_best`. No plan in these tests is wrongly called the best.
@@ -267,6 +270,6 @@ These are only tested too:
     best.
 - That 200,000 devices are planned in under two seconds, with priorities or ties too.
 - That an inventory with no tied device gets the plan that it got before there were ties, for 1,200
-  inventories of up to 300 devices.
+  inventories of up to 300 devices, at less than the usual effort.
 - That reading and planning don't panic, for up to a million devices. Indexes and sums that aren't proved
   safe are checked at run time. Parts nested tens of thousands deep can run out of memory.

@@ -81,3 +81,8 @@ This looked where the review above didn't, again through callers that weren't co
 - A name that's empty text counts as a name. The device's name is then empty, where none would give
   `Heater[0]`, and a refusal prints as `Heater[0].power (): …`.
 - One plan for 377 devices of mixed priorities took 0.76 s, where README.md says up to half a second.
+
+## Since then
+The owner has settled all three gaps. A tie doesn't make a device more important, a search on a nearly
+full supply may stop early if the plan says that it isn't known to be the best, and such a power factor
+stops the build.
