@@ -120,8 +120,13 @@ spec fn Column.holds_no_watts(self) -> Bool {
 }
 
 fn fault(column: Column, columns: [Column]) -> Text? {
-  claim if result is none and column.tag is some(:power_factor | :priority | :phase) {
-    columns.count(other => other.tag == column.tag) <= 1
+  claim if result is none {
+    match column.tag {
+      some(:power_factor) => columns.count(other => other.tag == :power_factor) <= 1
+      some(:priority) => columns.count(other => other.tag == :priority) <= 1
+      some(:phase) => columns.count(other => other.tag == :phase) <= 1
+      else => true
+    }
   }
 
   if column.kind == :tuple {
