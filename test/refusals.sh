@@ -124,6 +124,10 @@ refused 'data Fan { motor: F64, leg: Int, line: u8? }
 Fan is phases.Rated { motor as :amperes, leg as :phase, line as :phase }' "$fans" \
   'caller.stet:2:24: error: refused: Fan.leg shares a tag that only one field can have'
 
+refused 'data Fan { motor: F64, label: Text, asset: Text }
+Fan is phases.Rated { motor as :amperes, label as :name, asset as :name }' "$fans" \
+  'caller.stet:2:24: error: refused: Fan.label shares a tag that only one field can have'
+
 # None of these types' own watts use their power factor, so their load would be counted at another.
 for type in 'F64' 'F64?'; do
   refused "data Fan { motor: F64, pf: $type }

@@ -113,6 +113,25 @@ test "many important devices move over for less important tied ones, but aren't 
   expect plan.summary().map(entry => entry.placed.count) == [70, 88, 2]
 }
 
+test "a small breaker is filled to its rating, if that's the most even" {
+  plan = inventory_of(List.filled(40, (1, none))).plan([10, 32, 32])
+  expect totals(plan) == [10, 15, 15] and plan.is_best
+}
+
+test "one inventory can be planned again and added to" {
+  var inventory = inventory_of([(6, none), (5, none), (4, none)])
+  expect ids(inventory.plan([5, 5, 5]).unplaced) == [0]
+
+  usual = inventory.plan([16, 16, 16])
+  longer = inventory.plan([16, 16, 16], effort: 10 * phases.default_effort)
+  expect totals(usual) == [6, 5, 4] and longer.is_best == usual.is_best
+  expect longer.phases.map(phase => phase.devices) == usual.phases.map(phase => phase.devices)
+
+  inventory.add([Load { amps: 16, leg: 1, level: 1 }])
+  plan = inventory.plan([16, 16, 16])
+  expect totals(plan) == [16, 6, 9] and plan.unplaced.is_empty()
+}
+
 test "every device can be tied, wherever the search is stopped" {
   var inventory = inventory_of([(6, 1), (6, 1), (4, 1), (0, 2), (3, 3)])
   inventory.add([Load { amps: 3, leg: 3 }], each<Priority?>(none, 1))
