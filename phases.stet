@@ -14,6 +14,7 @@ import ./fields
 import ./plans
 import ./priorities
 import ./reading
+import ./refusals
 import ./search
 import ./standings
 import ./summaries
@@ -39,9 +40,9 @@ pub type Ratings = plans.Ratings
 pub type Subtotal = summaries.Subtotal
 pub type SummaryEntry = summaries.SummaryEntry
 
-pub type Place = reading.Place
-pub type Reason = reading.Reason
-pub type Refusal = reading.Refusal
+pub type Place = refusals.Place
+pub type Reason = refusals.Reason
+pub type Refusal = refusals.Refusal
 
 pub const default_effort = search.default_effort
 
@@ -95,14 +96,16 @@ pub fn Inventory.add<R: Rated>(edit self, records: [R], priority: Priority? = no
 
     record = fields.record_of(each)
     place = reading.place_of(record, index)
-    current = reading.current_of(record, place, @voltage)
-    added.push(Device {
-      id: @devices.size + index,
-      name: place.name else "{place}",
-      current,
-      priority: reading.priority_of(record, place, stand_in: priority),
-      phase: reading.phase_of(record, place, earlier: none),
-    })
+    (current, importance, phase) = (
+      reading.current_of(record, @voltage),
+      reading.priority_of(record, stand_in: priority),
+      reading.phase_of(record, earlier: none),
+    ) catch fault {
+      fail fault.refusal(place)
+    }
+
+    name = place.name else "{place}"
+    added.push(Device { id: @devices.size + index, name, current, priority: importance, phase })
   }
 
   @devices.append(added)

@@ -2,7 +2,7 @@ import ./fields { Rated, record_of }
 
 fn current_at_230(device: any Rated) -> Current {
   record = record_of(device)
-  current_of(record, place_of(record, 4), 230)
+  current_of(record, 230) catch fault { fail fault.refusal(place_of(record, 4)) }
 }
 
 fn refusal_of(device: any Rated) -> Text {
