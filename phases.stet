@@ -9,7 +9,7 @@
 
 pub module
 
-import ./draws
+import ./reading_spec
 import ./fields
 import ./plans
 import ./priorities
@@ -99,7 +99,7 @@ pub fn Inventory.add<R: Rated>(edit self, records: [R], priority: Priority? = no
     (current, importance, phase) = (
       reading.current_of(record, @voltage),
       reading.priority_of(record, stand_in: priority),
-      reading.phase_of(record, earlier: none),
+      reading.phase_of(record),
     ) catch fault {
       fail fault.refusal(place)
     }
@@ -112,9 +112,9 @@ pub fn Inventory.add<R: Rated>(edit self, records: [R], priority: Priority? = no
 }
 
 spec fn is_accepted(record: fields.Record, voltage: Voltage) -> Bool {
-  draws.is_acceptable(record, voltage)
-    and draws.has_sound_priorities(record)
-    and draws.has_sound_phases(:record(record), earlier: none)
+  reading_spec.is_acceptable(record, voltage)
+    and reading_spec.has_sound_priorities(:record(record))
+    and reading_spec.has_sound_phases(:record(record), earlier: none)
 }
 
 spec fn stands_for(
@@ -124,13 +124,9 @@ spec fn stands_for(
   stand_in: Priority?,
 ) -> Bool {
   is_accepted(record, voltage)
-    and device.current.units == draws.drawn_by(record, voltage)
-    and every level in 1..=9 {
-      (plans.level_of(device) <= level) == draws.reaches(record, level, stand_in else 10)
-    }
-    and every number in 1..=3 {
-      (device.phase == number) == draws.names(:record(record), number)
-    }
+    and device.current.units == reading_spec.drawn_by(record, voltage)
+    and reading_spec.has_priority(record, stand_in, device.priority)
+    and reading_spec.has_phase(record, device.phase)
     and if record.tagged(:name)?.value is some(:text(name)) and not name.is_blank() {
       device.name == name
     }

@@ -3,10 +3,6 @@
 // 1 is the most important. A device that has no priority is less important than 9.
 pub type Priority = Int where 1 <= it <= 9
 
-pub fn most_important(a: Priority?, b: Priority?) -> Priority? {
-  if a is some(first) and b is some(second) { min(first, second) } else { a else b }
-}
-
 // A priority's place in the order of importance, where having none comes last.
 pub const rank_count = 10
 pub type Rank = Int where 0 <= it < rank_count

@@ -1,11 +1,12 @@
 // Works out a record's current, priority and phase from its tagged fields, or says which field it
 // can't use and why.
 import ./amounts { Amount }
-import ./draws
+import ./reading_spec
 import ./fields { Field, Record, Value }
 import ./plans { PhaseNumber }
-import ./priorities { Priority, most_important }
+import ./priorities { Priority }
 import ./refusals { Fault, Place }
+import ./tags { Tag }
 import ./units { Amperes, Current, Demand, Power, PowerFactor, Ratio, Voltage }
 
 pub fn place_of(record: Record, index: Size) -> Place {
@@ -22,27 +23,28 @@ pub fn place_of(record: Record, index: Size) -> Place {
 
 // Adds up all of the record's ratings, and those of its parts.
 pub fn current_of(record: Record, voltage: Voltage) -> Current fails Fault {
-  claim succeeds == draws.is_acceptable(record, voltage)
-  claim if succeeds { result.units == draws.drawn_by(record, voltage) }
+  claim succeeds == reading_spec.is_acceptable(record, voltage)
+  claim if succeeds { result.units == reading_spec.drawn_by(record, voltage) }
 
   // No power factor is ever guessed, and no device looks lighter than one of its own ratings.
-  claim if draws.has_bare_watts(:record(record)) { fails }
+  claim if reading_spec.has_bare_watts(:record(record)) { fails }
   claim if succeeds {
-    every field in record.fields { draws.can_supply(result.units, field, voltage) }
+    every field in record.fields { reading_spec.can_supply(result.units, field, voltage) }
   }
 
-  spec stated = draws.stated_power_factor(record)
+  spec stated = reading_spec.stated_power_factor(record)
 
   var currents = List<Current>()
   for done, field in record.fields {
     invariant nanoamperes(currents)
-      == record.fields[..done].sum(each => draws.drawn_by_field(each, stated, voltage))
-    invariant every i in 0..done { draws.is_sound(record.fields[i], stated) }
+      == record.fields[..done].sum(each => reading_spec.drawn_by_field(each, stated, voltage))
+    invariant every i in 0..done { reading_spec.is_sound(record.fields[i], stated) }
     invariant currents.is_empty()
-      == not record.fields[..done].any(each => draws.gives_a_rating(each))
+      == not record.fields[..done].any(each => reading_spec.gives_a_rating(each))
 
     // No field draws less than nothing, so one that's too large makes the whole record so.
-    prove draws.drawn_by_field(field, stated, voltage) <= draws.drawn_by(record, voltage)
+    prove reading_spec.drawn_by_field(field, stated, voltage)
+      <= reading_spec.drawn_by(record, voltage)
 
     :number(amount) = field.value else {
       currents.append(currents_of_parts(field.value, voltage) catch fault {
@@ -82,13 +84,14 @@ pub fn current_of(record: Record, voltage: Voltage) -> Current fails Fault {
 
 fn currents_of_parts(value: Value, voltage: Voltage) -> List<Current> fails Fault {
   claim if succeeds {
-    draws.parts_need_no_guess(value)
-      and nanoamperes(result) == draws.drawn_by_parts(value, voltage)
-      and result.is_empty() == not draws.has_a_part(value)
+    reading_spec.parts_need_no_guess(value)
+      and nanoamperes(result) == reading_spec.drawn_by_parts(value, voltage)
+      and result.is_empty() == not reading_spec.has_a_part(value)
   }
 
   claim if fails {
-    not draws.parts_need_no_guess(value) or draws.drawn_by_parts(value, voltage) > Int.max_value()
+    not reading_spec.parts_need_no_guess(value)
+      or reading_spec.drawn_by_parts(value, voltage) > Int.max_value()
   }
 
   var currents = List<Current>()
@@ -125,115 +128,108 @@ fn power_factor_for(watts: Field, record: Record) -> PowerFactor fails Fault {
 // The most important of the record's own priority, or else the stand-in, and those of its parts at
 // any depth.
 pub fn priority_of(record: Record, stand_in: Priority?) -> Priority? fails Fault {
-  claim succeeds == draws.has_sound_priorities(record)
-  claim if succeeds {
-    every level in 1..=9 {
-      ((result else 10) <= level) == draws.reaches(record, level, stand_in else 10)
-    }
-  }
+  claim succeeds == reading_spec.has_sound_priorities(:record(record))
+  claim if succeeds { reading_spec.has_priority(record, stand_in, result) }
 
-  var own: Priority? = none, of_parts: Priority? = none
-  for done, field in record.fields {
-    invariant every level in 1..=9 {
-      ((own else 10) <= level) == record.fields[..done].any(each => draws.own_reaches(each, level))
-    }
-
-    invariant every level in 1..=9 {
-      ((of_parts else 10) <= level)
-        == record.fields[..done].any(each => draws.a_part_reaches(each.value, level))
-    }
-
-    if field.value is :record(_) | :list(_) {
-      inner = priority_of_parts(field.value) catch fault { fail fault.in_field(field) }
-      of_parts = most_important(of_parts, inner)
-    } else if field.tag == :priority and field.value is :number(amount) {
-      given = as_priority(amount) else fail Fault.at(field, :bad_priority(amount.given))
-      own = most_important(own, given)
-    }
-  }
-
-  most_important(own else stand_in, of_parts)
+  has_its_own = record.fields.any(field => field.tag == :priority and field.value is :number(_))
+  lowest_of(record, :priority, earlier: if has_its_own { none } else { stand_in })
+    .map(number => Priority(number))
 }
 
-fn priority_of_parts(value: Value) -> Priority? fails Fault {
-  claim succeeds == draws.parts_have_sound_priorities(value)
-  claim if succeeds {
-    every level in 1..=9 {
-      ((result else 10) <= level) == draws.a_part_reaches(value, level)
+// The phase that the record or any of its parts names.
+pub fn phase_of(record: Record) -> PhaseNumber? fails Fault {
+  claim succeeds == reading_spec.has_sound_phases(:record(record), earlier: none)
+  claim if succeeds { reading_spec.has_phase(record, result) }
+
+  lowest_of(record, :phase, earlier: none).map(number => PhaseNumber(number))
+}
+
+// An integer that a record or any of its parts can give for the whole device. The lowest is the one
+// that counts, since that's the most important of its priorities, and its phases all agree.
+table Setting | tag: Tag {
+  priority    | :priority
+  phase       | :phase
+}
+
+// `earlier` is the lowest that the device had before this record.
+fn lowest_of(record: Record, setting: Setting, earlier: Int?) -> Int? fails Fault {
+  proved require setting == :priority or earlier is none | some(1..=3)
+  claim succeeds == setting.is_sound_in(:record(record), earlier)
+  claim if succeeds { setting.is_lowest_in(:record(record), earlier, result) }
+
+  var lowest = earlier
+  for done, field in record.fields {
+    spec seen = Record { ..record, fields: record.fields[..done] }
+
+    invariant setting.is_sound_in(:record(seen), earlier)
+    invariant setting.is_lowest_in(:record(seen), earlier, lowest)
+
+    if field.value is :record(_) | :list(_) {
+      lowest = lowest_of_parts(field.value, setting, lowest) catch fault {
+        fail fault.in_field(field)
+      }
+    } else if field.tag == setting.tag and field.value is :number(amount) {
+      prove reading_spec.gives(:record(record), setting.tag, reading_spec.integer(amount))
+
+      given = setting.read(field, amount, lowest)
+      lowest = min(given, lowest else given)
     }
   }
 
-  var found: Priority? = none
+  lowest
+}
+
+fn lowest_of_parts(value: Value, setting: Setting, earlier: Int?) -> Int? fails Fault {
+  proved require setting == :priority or earlier is none | some(1..=3)
+  claim succeeds == setting.is_sound_in(value, earlier)
+  claim if succeeds { setting.is_lowest_in(value, earlier, result) }
+
+  var lowest = earlier
   match value {
-    :record(part) => found = priority_of(part, stand_in: none)
+    :record(part) => lowest = lowest_of(part, setting, earlier)
     :list(items) => for index, item in items {
-      inner = priority_of_parts(item) catch fault { fail fault.in_item(index) }
-      found = most_important(found, inner)
+      invariant setting.is_sound_in(:list(items[..index]), earlier)
+      invariant setting.is_lowest_in(:list(items[..index]), earlier, lowest)
+
+      lowest = lowest_of_parts(item, setting, lowest) catch fault { fail fault.in_item(index) }
     }
     :absent | :number(_) | :text(_) => {}
   }
 
-  found
+  lowest
 }
 
-// The check of the type's tags has made sure that the amount is an integer.
-fn as_priority(amount: Amount) -> Priority? { Priority.of((try amount.rounded).to_int(:down)) }
-
-// The phase that the record or any of its parts names. `earlier` is the one that the device's
-// earlier fields named, which these have to agree with.
-pub fn phase_of(record: Record, earlier: PhaseNumber?) -> PhaseNumber? fails Fault {
-  claim succeeds == draws.has_sound_phases(:record(record), earlier)
-  claim if succeeds {
-    every number in 1..=3 {
-      (result == number) == (earlier == number or draws.names(:record(record), number))
-    }
-  }
-
-  var phase = earlier
-  for done, field in record.fields {
-    invariant not record.fields[..done].any(each => draws.field_names(each, draws.bad_phase))
-    invariant every number in 1..=3 {
-      (phase == number)
-        == (earlier == number or record.fields[..done].any(each => draws.field_names(each, number)))
-    }
-
-    if field.value is :record(_) | :list(_) {
-      phase = phase_of_parts(field.value, phase) catch fault { fail fault.in_field(field) }
-    } else if field.tag == :phase and field.value is :number(amount) {
+fn Setting.read(self, field: Field, amount: Amount, earlier: Int?) -> Int fails Fault {
+  match self {
+    :priority => as_priority(amount) else fail Fault.at(field, :bad_priority(amount.given))
+    :phase => {
       given = as_phase(amount) else fail Fault.at(field, :bad_phase(amount.given))
-      if phase is some(other) and other != given { fail Fault.at(field, :two_phases(other, given)) }
-
-      phase = given
-    }
-  }
-
-  phase
-}
-
-fn phase_of_parts(value: Value, earlier: PhaseNumber?) -> PhaseNumber? fails Fault {
-  claim succeeds == draws.has_sound_phases(value, earlier)
-  claim if succeeds {
-    every number in 1..=3 {
-      (result == number) == (earlier == number or draws.names(value, number))
-    }
-  }
-
-  var phase = earlier
-  match value {
-    :record(part) => phase = phase_of(part, earlier)
-    :list(items) => for index, item in items {
-      invariant not items[..index].any(each => draws.names(each, draws.bad_phase))
-      invariant every number in 1..=3 {
-        (phase == number)
-          == (earlier == number or items[..index].any(each => draws.names(each, number)))
+      if earlier is some(other) and other != given {
+        fail Fault.at(field, :two_phases(other, given))
       }
 
-      phase = phase_of_parts(item, phase) catch fault { fail fault.in_item(index) }
+      given
     }
-    :absent | :number(_) | :text(_) => {}
   }
-
-  phase
 }
 
+// The check of the type's tags has made sure that these amounts are integers.
+fn as_priority(amount: Amount) -> Priority? { Priority.of((try amount.rounded).to_int(:down)) }
+
 fn as_phase(amount: Amount) -> PhaseNumber? { PhaseNumber.of((try amount.rounded).to_int(:down)) }
+
+spec fn Setting.is_sound_in(self, value: Value, earlier: Int?) -> Bool {
+  match self {
+    :priority => reading_spec.has_sound_priorities(value)
+    :phase => reading_spec.has_sound_phases(value, earlier)
+  }
+}
+
+spec fn Setting.is_lowest_in(self, value: Value, earlier: Int?, lowest: Int?) -> Bool {
+  (if lowest is some(own) { earlier == own or reading_spec.gives(value, @tag, own) })
+    and every number: Int {
+      if earlier == number or reading_spec.gives(value, @tag, number) {
+        lowest is some(own) and own <= number
+      }
+    }
+}

@@ -1,6 +1,6 @@
-// What a record should draw, how much it matters, which phase it's tied to and when it should be
-// refused, in the terms of README.md's table of tags. reading.stet is proved against these, so they
-// mustn't call any of its code.
+// The specification of reading.stet: a record's current, priority and phase, and when it should be
+// refused, in the terms of README.md's table of tags. The code is proved against these, so they
+// mustn't call any of it.
 //
 // Every quantity here is a whole number of billionths, and the arithmetic is exact.
 import ./amounts { Amount }
@@ -128,73 +128,55 @@ pub spec fn can_supply(nanoamperes: Int, field: Field, voltage: Voltage) -> Bool
   }
 }
 
-// Every priority that's filled in, at any depth, is from 1 to 9.
-pub spec fn has_sound_priorities(record: Record) -> Bool {
-  record.fields.all(field => is_sound_priority(field) and parts_have_sound_priorities(field.value))
-}
-
-pub spec fn is_sound_priority(field: Field) -> Bool {
-  :number(amount) = field.value else return true
-  field.tag != :priority or 1 <= billionths(amount) / billion <= 9
-}
-
-pub spec fn parts_have_sound_priorities(value: Value) -> Bool {
+// Some field with this tag, at any depth, holds this integer.
+pub spec fn gives(value: Value, tag: Tag, number: Int) -> Bool {
   match value {
-    :record(part) => has_sound_priorities(part)
-    :list(items) => items.all(item => parts_have_sound_priorities(item))
-    :absent | :number(_) | :text(_) => true
-  }
-}
-
-// The record's device is at least as important as this level. `stand_in` is 10 if there's none.
-pub spec fn reaches(record: Record, level: Int, stand_in: Int) -> Bool {
-  record.fields.any(field => own_reaches(field, level))
-    or record.fields.any(field => a_part_reaches(field.value, level))
-    or (stand_in <= level and not record.fields.any(field => gives_a_priority(field)))
-}
-
-pub spec fn gives_a_priority(field: Field) -> Bool {
-  field.tag == :priority and field.value is :number(_)
-}
-
-pub spec fn own_reaches(field: Field, level: Int) -> Bool {
-  field.tag == :priority
-    and field.value is :number(amount)
-    and billionths(amount) / billion <= level
-}
-
-pub spec fn a_part_reaches(value: Value, level: Int) -> Bool {
-  match value {
-    :record(part) => reaches(part, level, 10)
-    :list(items) => items.any(item => a_part_reaches(item, level))
+    :record(record) => record.fields.any(field => field_gives(field, tag, number))
+    :list(items) => items.any(item => gives(item, tag, number))
     :absent | :number(_) | :text(_) => false
   }
 }
 
-// This stands for any phase that's outside 1 to 3.
-pub const bad_phase = 0
+pub spec fn field_gives(field: Field, tag: Tag, number: Int) -> Bool {
+  :number(amount) = field.value else return gives(field.value, tag, number)
+  field.tag == tag and integer(amount) == number
+}
+
+pub spec fn integer(amount: Amount) -> Int { billionths(amount) / billion }
+
+// Every priority that's filled in, at any depth, is from 1 to 9.
+pub spec fn has_sound_priorities(value: Value) -> Bool {
+  every number: Int {
+    if gives(value, :priority, number) { 1 <= number <= 9 }
+  }
+}
 
 // Every phase that's filled in, at any depth, is from 1 to 3. They're all the same, and so is any
 // that the device's earlier fields named.
 pub spec fn has_sound_phases(value: Value, earlier: Int?) -> Bool {
-  not names(value, bad_phase) and every a in 1..=3 {
-    every b in 1..=3 {
-      if (earlier == a or names(value, a)) and names(value, b) { a == b }
+  every number: Int {
+    if gives(value, :phase, number) {
+      1 <= number <= 3 and every other in 1..=3 {
+        if earlier == other or gives(value, :phase, other) { other == number }
+      }
     }
   }
 }
 
-// Some field in the value, at any depth, names this phase.
-pub spec fn names(value: Value, phase: Int) -> Bool {
-  match value {
-    :record(record) => record.fields.any(field => field_names(field, phase))
-    :list(items) => items.any(item => names(item, phase))
-    :absent | :number(_) | :text(_) => false
+// The record, one of its parts, or the list's priority in place of the record's own, gives this.
+pub spec fn offers_priority(record: Record, stand_in: Int?, number: Int) -> Bool {
+  gives(:record(record), :priority, number)
+    or (stand_in == number and not fills_in(record, :priority))
+}
+
+// It's the most important priority that's offered, and is none only if none is.
+pub spec fn has_priority(record: Record, stand_in: Int?, priority: Int?) -> Bool {
+  (if priority is some(own) { offers_priority(record, stand_in, own) }) and every number in 1..=9 {
+    if offers_priority(record, stand_in, number) { priority is some(own) and own <= number }
   }
 }
 
-pub spec fn field_names(field: Field, phase: Int) -> Bool {
-  :number(amount) = field.value else return names(field.value, phase)
-  given = billionths(amount) / billion
-  field.tag == :phase and phase == if 1 <= given <= 3 { given } else { bad_phase }
+// It's the phase that the record or any of its parts names, and is none if they name none.
+pub spec fn has_phase(record: Record, phase: Int?) -> Bool {
+  every number in 1..=3 { (phase == number) == gives(:record(record), :phase, number) }
 }
