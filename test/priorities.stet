@@ -2,12 +2,18 @@
 // effort. The search isn't bound to find those, but today it does, and a change that made it worse
 // shouldn't go unnoticed.
 import random
-import /tests/shows { Show, check }
+import /tests/samples
+import /tests/trials { check }
 
 fn main() {
   var rng = random.new(1)
-  check("18 devices", List.filled_by(100, _ => Show.shuffled(edit rng, 18)), min_known: 100)
-  check("41 devices", List.filled_by(40, _ => Show.shuffled(edit rng, 41)), min_known: 0)
-  check("90 devices", List.filled_by(20, _ => Show.shuffled(edit rng, 90)), min_known: 0)
-  check("Lights first", List.filled_by(40, _ => Show.lights_first(edit rng)), min_known: 36)
+  small = List.filled_by(100, _ => samples.with_priorities(edit rng, 18))
+  medium = List.filled_by(40, _ => samples.with_priorities(edit rng, 41))
+  large = List.filled_by(20, _ => samples.with_priorities(edit rng, 90))
+  lights = List.filled_by(40, _ => samples.with_lights_first(edit rng))
+
+  check("18 devices", small, min_found: 100, min_known: 100)
+  check("41 devices", medium, min_found: 40, min_known: 0)
+  check("90 devices", large, min_found: 20, min_known: 0)
+  check("Lights first", lights, min_found: 40, min_known: 36)
 }

@@ -1,66 +1,74 @@
 // Two slow ways to find the best score of an inventory that's too large to try every arrangement
-// of. They share no code with the search. Loads and ratings are whole numbers, in any one unit.
+// of. They share no code with the search, and count in whole watts, so they never see a rounded
+// current.
+import phases { PhaseNumber, Priority }
 
-// The load that's left out, and the gap between the heaviest phase and the lightest.
-pub type Score = (Int, Int)
+pub data Appliance { watts: Int, priority: Priority? = none, phase: PhaseNumber? = none }
 
-pub fn score_of(totals: [Int; 3], whole_load: Int) -> Score {
+pub Appliance is phases.Rated {
+  watts as :watts_at(1), priority as :priority, phase as :phase
+}
+
+// Each priority has a rank from 0 to 8, and having none comes last.
+const rank_count = 10
+
+pub fn Appliance.rank(self) -> Size { (@priority else rank_count) - 1 }
+
+// The watts that are left out of each rank, and then the gap between the heaviest phase and the
+// lightest. Lower is better.
+pub data Score { unplaced: [Int; rank_count] = [0; rank_count], gap: Int = 0 }
+pub Score is Ordered
+
+pub fn gap_of(totals: [Int; 3]) -> Int {
   [a, b, c] = totals
-  (whole_load - a - b - c, max(a, max(b, c)) - min(a, min(b, c)))
+  max(a, max(b, c)) - min(a, min(b, c))
 }
 
-// Lists every set of three totals that the loads can reach, so the ratings have to be small.
-pub fn best_by_totals(loads: [Int], ratings: [Int; 3]) -> Score {
-  (unplaced, gap) = best_by_priority([copy loads], ratings)
-  (unplaced[0], gap)
+// The score of a plan in which no device has a priority.
+pub fn Score.of_equals(unplaced: Int, gap: Int) -> Score {
+  var score = Score { gap }
+  score.unplaced[rank_count - 1] = unplaced
+  score
 }
 
-// The load that's left out of each priority, and then the gap.
-pub type RankedScore = (List<Int>, Int)
-
-// The phase, from 1 to 3, of each load that's tied. Loads are numbered from 0, through all the
-// lists.
-pub type Ties = Map<Int, Int>
-
-// The same, given a list of loads for each priority, most important first. After each list, it
-// forgets the totals that aren't the most that can be placed.
-pub fn best_by_priority(lists: [List<Int>], ratings: [Int; 3], ties: Ties = Map()) -> RankedScore {
-  require lists.all(loads => loads.all(load => 0 <= load < 64))
+// Lists every set of three totals that the appliances can reach, so the numbers have to be small.
+// After each rank, it forgets the totals that aren't the most that can be placed.
+pub fn best_by_totals(appliances: [Appliance], ratings: [Int; 3]) -> Score {
+  require appliances.all(each => 0 <= each.watts < 64)
   require ratings.all(rating => 0 <= rating < 64)
 
-  var fullest: List<[Int; 3]> = [[0, 0, 0]], unplaced = List<Int>(), first = 0
-  for loads in lists {
-    phases = List.filled_by(loads.size, at => ties.get(first + at) else 0)
-    first += loads.size
-    reached = totals_reached(fullest, loads, phases, ratings)
+  var fullest: List<[Int; 3]> = [[0, 0, 0]], best = Score {}
+  for rank in 0..rank_count {
+    peers = appliances.filter(each => each.rank() == rank)
+    if peers.is_empty() { continue }
+
+    reached = totals_reached(fullest, peers, ratings)
     most = reached.map(totals => totals.sum()).max() else never
-    unplaced.push(fullest[0].sum() + loads.sum() - most)
+    best.unplaced[rank] = fullest[0].sum() + peers.sum(each => each.watts) - most
     fullest = reached.filter(totals => totals.sum() == most)
   }
 
-  (unplaced, fullest.map(totals => score_of(totals, 0).1).min() else never)
+  Score { ..best, gap: fullest.map(gap_of).min() else never }
 }
 
-// `phases` has 0 for a load that isn't tied.
 fn totals_reached(
   starts: [[Int; 3]],
-  loads: [Int],
-  phases: [Int],
+  appliances: [Appliance],
   ratings: [Int; 3],
 ) -> List<[Int; 3]> {
   // Bit c of `reached[a][b]` says that the phases can carry a, b and c.
   var reached = List.filled(ratings[0] + 1, List.filled(ratings[1] + 1, u64(0)))
   for start in starts { reached[start[0]][start[1]] |= u64(1) << start[2] }
-  for at, load in loads {
-    phase = phases[at]
+  for appliance in appliances {
+    (load, phase) = (appliance.watts, appliance.phase)
 
     // Going downward, each entry is made from ones that don't have this load yet.
     for a in reverse 0..reached.size {
       for b in reverse 0..reached[a].size {
         var bits = reached[a][b]
-        if phase is 0 | 1 and a >= load { bits |= reached[a - load][b] }
-        if phase is 0 | 2 and b >= load { bits |= reached[a][b - load] }
-        if phase is 0 | 3 { bits |= reached[a][b] <<% u64(load) }
+        if phase is none | some(1) and a >= load { bits |= reached[a - load][b] }
+        if phase is none | some(2) and b >= load { bits |= reached[a][b - load] }
+        if phase is none | some(3) { bits |= reached[a][b] <<% u64(load) }
         reached[a][b] = bits
       }
     }
@@ -78,23 +86,32 @@ fn totals_reached(
   found
 }
 
-// Some number of equal devices.
-pub data Batch { load: Int, count: Size }
+// Some number of equal appliances.
+pub data Batch { count: Size, watts: Int, priority: Priority? = none, phase: PhaseNumber? = none }
 
-pub fn loads_of(batches: [Batch]) -> List<Int> {
-  batches.flat_map(batch => List.filled(batch.count, batch.load))
+pub fn appliances_of(batches: [Batch]) -> List<Appliance> {
+  batches.flat_map(batch => {
+    Batch { count, watts, priority, phase } = batch
+    List.filled(count, Appliance { watts, priority, phase })
+  })
 }
 
 // Tries every way to share out each batch, so there have to be few batches.
 pub fn best_by_batches(batches: [Batch], ratings: [Int; 3]) -> Score {
-  best_from([0, 0, 0], batches, ratings, loads_of(batches).sum())
+  require batches.all(batch => batch.priority is none and batch.phase is none)
+
+  whole_load = batches.sum(batch => batch.count * batch.watts)
+  (unplaced, gap) = best_from([0, 0, 0], batches, ratings, whole_load)
+  Score.of_equals(unplaced, gap)
 }
 
-fn best_from(totals: [Int; 3], batches: [Batch], ratings: [Int; 3], whole_load: Int) -> Score {
-  var best = score_of(totals, whole_load)
-  Batch { load, count } = batches.first() else return best
+// Returns the watts that are left out, and the gap.
+fn best_from(totals: [Int; 3], batches: [Batch], ratings: [Int; 3], whole_load: Int) -> (Int, Int) {
+  var best = (whole_load - totals.sum(), gap_of(totals))
+  Batch { count, watts: load, .. } = batches.first() else return best
   if batches.size == 1 {
-    return score_of(dealt_out(totals, batches[0], ratings), whole_load)
+    dealt = dealt_out(totals, batches[0], ratings)
+    return (whole_load - dealt.sum(), gap_of(dealt))
   }
 
   for a in 0..=count {
@@ -118,11 +135,11 @@ fn dealt_out(start: [Int; 3], batch: Batch, ratings: [Int; 3]) -> [Int; 3] {
   for _ in 0..batch.count {
     var lightest: Int? = none
     for at in 0..3 {
-      if totals[at] + batch.load > ratings[at] { continue }
+      if totals[at] + batch.watts > ratings[at] { continue }
       if totals[at] <= totals[lightest else at] { lightest = at }
     }
 
-    totals[lightest else break] += batch.load
+    totals[lightest else break] += batch.watts
   }
 
   totals

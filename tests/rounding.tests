@@ -3,6 +3,7 @@
 import phases { Amperes, Current, Inventory, Volts }
 import random
 import ./models
+import ./samples
 import ./trials
 
 data Plate {
@@ -47,7 +48,8 @@ test "a plan is the best for the true loads, however they're written and at any 
     [l1, l2, l3] = limits
     plan = inventory.plan([breaker_for(l1, volts), breaker_for(l2, volts), breaker_for(l3, volts)])
 
-    expect trials.score_of(plan, loads) == models.best_by_totals(loads, limits)
+    appliances = samples.equals(loads)
+    expect trials.score_of(plan, appliances) == models.best_by_totals(appliances, limits)
     expect plan.is_best
   }
 }

@@ -1,62 +1,17 @@
-// Inventories of 20 to 100 devices, with many equal ones, whose best score a model has worked out.
-import phases { Amperes, Current, Inventory, Voltage }
-import random
-import ./models { Batch, Score }
+// Plans an inventory that's given in whole watts, and scores the plan by those watts.
+import arrays
+import phases { Amperes, Current, Inventory, Plan, Voltage }
+import ./models { Appliance, Batch, Score }
 
-// The numbers are in whole watts, so the models never see a rounded current.
-pub data Trial { loads: List<Int>, ratings: [Int; 3], best: Score, voltage: Voltage = 230 }
+// The ratings are in watts too.
+pub data Trial { appliances: List<Appliance>, ratings: [Int; 3], voltage: Voltage = 230 }
 
 // Here a watt draws one nanoampere, which finds any bound that's off by one.
 pub const gigavolt: Voltage = 1_000_000_000
 
-// Up to eight sizes of device, which are small whole numbers so that ties are common.
-fn with_ties(edit rng: random.Rng) -> Trial {
-  count = rng.between(20, 100)
-  sizes = List.filled_by(rng.between(2, 8), _ => rng.between(1, max(3, 400 / count)))
-  loads = List.filled_by(count, _ => sizes[rng.below(sizes.size)])
-  var ratings = ratings_for(loads, edit rng)
-  for edit rating in ratings { rating = min(rating, 63) }
-  Trial { loads, ratings, best: models.best_by_totals(loads, ratings), voltage: gigavolt }
+pub fn Trial.on_breakers(batches: [Batch], amperes: Int) -> Trial {
+  Trial { appliances: models.appliances_of(batches), ratings: [230 * amperes; 3] }
 }
-
-fn Trial.scaled(self, step: Int, voltage: Voltage) -> Trial {
-  var ratings = @ratings
-  for edit rating in ratings { rating *= step }
-  best = (@best.0 * step, @best.1 * step)
-  Trial { loads: @loads.map(load => load * step), ratings, best, voltage }
-}
-
-// No current needs rounding, so the ties are exact.
-pub fn Trial.in_steps(edit rng: random.Rng) -> Trial {
-  trial = with_ties(edit rng)
-  trial.scaled(rng.choice([1, 434_782_608]) else never, gigavolt)
-}
-
-// Rounding leaves each tie a few nanoamperes out.
-pub fn Trial.in_round_watts(edit rng: random.Rng) -> Trial { with_ties(edit rng).scaled(100, 230) }
-
-// A few sizes of device from 50 to 3,000 W at 230 V, which seldom add up to the same total twice.
-pub fn Trial.in_batches(edit rng: random.Rng, kinds: Size, max_count: Size) -> Trial {
-  count = rng.between(20, max_count)
-  batches =
-    List.filled_by(kinds, at => Batch { load: rng.between(50, 3000), count: (count + at) / kinds })
-
-  var loads = models.loads_of(batches)
-  rng.shuffle(edit loads)
-  ratings = ratings_for(loads, edit rng)
-  Trial { loads, ratings, best: models.best_by_batches(batches, ratings) }
-}
-
-// The supply is about as likely to be too small as not, and some have a weaker phase.
-fn ratings_for(loads: [Int], edit rng: random.Rng) -> [Int; 3] {
-  rating = loads.sum() / 3 * rng.between(70, 130) / 100
-  var ratings = [rating; 3]
-  if rng.chance(0.3) { ratings[rng.below(3)] = rating * 2 / 3 }
-  ratings
-}
-
-data Load { watts: Int }
-Load is phases.Rated { watts as :watts_at(1) }
 
 fn Trial.breaker_for(self, watts: Int) -> Current {
   Amperes.from_ratio(watts, @voltage.to_int(:down), :down) else never
@@ -66,24 +21,66 @@ pub data Outcome { score: Score, is_best: Bool }
 
 pub fn Trial.run(self, effort: Size = phases.default_effort) -> Outcome {
   var inventory = Inventory(@voltage)
-  inventory.add(@loads.map(watts => Load { watts }))
+  inventory.add(@appliances)
 
-  [l1, l2, l3] = @ratings
-  plan = inventory.plan([@breaker_for(l1), @breaker_for(l2), @breaker_for(l3)], effort)
-  Outcome { score: score_of(plan, @loads), is_best: plan.is_best }
+  plan = inventory.plan(arrays.map(@ratings, watts => @breaker_for(watts)), effort)
+  Outcome { score: score_of(plan, @appliances), is_best: plan.is_best }
 }
 
-// Scores a plan by what its devices really draw, which `loads` gives for each id.
-pub fn score_of(plan: phases.Plan, loads: [Int]) -> Score {
-  var totals = [0, 0, 0]
-  for index, phase in plan.phases {
-    totals[index] = phase.devices.sum(device => loads[device.id])
+// Scores a plan by what its devices really draw, which `appliances` gives for each id.
+pub fn score_of(plan: Plan, appliances: [Appliance]) -> Score {
+  totals =
+    arrays.map(plan.phases, phase => phase.devices.sum(device => appliances[device.id].watts))
+  var score = Score { gap: models.gap_of(totals) }
+  for device in plan.unplaced {
+    score.unplaced[appliances[device.id].rank()] += appliances[device.id].watts
   }
 
-  models.score_of(totals, loads.sum())
+  score
+}
+
+// A trial whose best score a model has worked out.
+pub data Solved { trial: Trial, best: Score }
+
+// The model needs small numbers, so the loads and ratings are given in steps of so many watts.
+pub fn Solved.new(steps: [Appliance], ratings: [Int; 3], step: Int, voltage: Voltage) -> Solved {
+  best = models.best_by_totals(steps, ratings)
+  Solved {
+    trial: Trial {
+      appliances: steps.map(each => Appliance { ..each, watts: each.watts * step }),
+      ratings: arrays.map(ratings, rating => rating * step),
+      voltage,
+    },
+    best: Score { unplaced: arrays.map(best.unplaced, left => left * step), gap: best.gap * step },
+  }
 }
 
 // No plan can beat the model, and one that's called the best has to match it.
-pub fn Trial.allows(self, outcome: Outcome) -> Bool {
+pub fn Solved.allows(self, outcome: Outcome) -> Bool {
   if outcome.is_best { outcome.score == @best } else { outcome.score >= @best }
+}
+
+// Plans each sample at the usual effort. It panics unless `min_found` of them get their best plan,
+// `min_known` say so, and the others come close.
+pub fn check(title: Str, samples: [Solved], min_found: Int, min_known: Int) {
+  var found = 0, known = 0
+  for sample in samples {
+    outcome = sample.trial.run()
+    (score, best) = (outcome.score, sample.best)
+    if not sample.allows(outcome) { panic("{sample} can't have {outcome}") }
+    if score == best { found += 1 }
+    if outcome.is_best { known += 1 }
+
+    margin = sample.trial.ratings.sum() / 100
+    if score.unplaced.sum() > best.unplaced.sum() + margin or score.gap > best.gap + margin {
+      panic("{sample} got {outcome}, which is off by more than 1% of the supply")
+    }
+
+    if best.unplaced.sum() == 0 and score != best {
+      panic("{sample} has room for everything, but only got {outcome}")
+    }
+  }
+
+  Console.print("{title}: of {samples.size}, {found} are the best and {known} say so")
+  if found < min_found or known < min_known { panic("{title}: the search has got worse") }
 }
