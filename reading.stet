@@ -7,7 +7,7 @@ import ./plans { PhaseNumber }
 import ./priorities { Priority }
 import ./refusals { Fault, Place }
 import ./tags { Tag }
-import ./units { Amperes, Current, Demand, Power, PowerFactor, Ratio, Voltage }
+import ./units { Amperes, Current, Power, PowerFactor, Ratio, Voltage }
 
 pub fn place_of(record: Record, index: Size) -> Place {
   // A name that can't be seen wouldn't help anyone to find the device.

@@ -2,9 +2,7 @@
 // their current could be poured in like water, and times them.
 import phases { Amperes, Current, Inventory, PhaseNumber, Plan, Priority }
 import random
-
-data Load { amps: Current, leg: PhaseNumber? }
-Load is phases.Rated { amps as :amperes, leg as :phase }
+import /tests/inventories { Load }
 
 // No device draws more than this many nanoamperes.
 const largest = 2_000_000_000

@@ -3,17 +3,15 @@
 // covers every device's place in 300 plans. Take new ones only if a change is meant to alter plans.
 import phases { Amperes, Current, Inventory, PhaseNumber, Plan, Priority }
 import random
-
-data Load { watts: Int, level: Priority?, leg: PhaseNumber? }
-Load is phases.Rated { watts as :watts_at(1), level as :priority, leg as :phase }
+import /tests/models { Appliance }
 
 fn some_plan(edit rng: random.Rng, max_count: Size, levels: Int, has_ties: Bool) -> Plan {
   sizes = List.filled_by(rng.between(1, max_count), _ => rng.between(0, 30) * 100)
   var inventory = Inventory(230)
-  inventory.add(List.filled_by(rng.between(1, max_count), _ => Load {
+  inventory.add(List.filled_by(rng.between(1, max_count), _ => Appliance {
     watts: sizes[rng.below(sizes.size)] + if sizes.size % 2 == 0 { rng.below(100) } else { 0 },
-    level: Priority.of(rng.below(levels)),
-    leg: if has_ties { PhaseNumber.of(rng.below(9)) } else { none },
+    priority: Priority.of(rng.below(levels)),
+    phase: if has_ties { PhaseNumber.of(rng.below(9)) } else { none },
   }))
 
   percent = inventory.devices.sum(device => device.current.units) / 300

@@ -1,6 +1,7 @@
 // These use the package as another program would.
 import phases { Amperes, Current, Device, Inventory, Place, Refusal, Voltage, Volts }
 import ./workshop { Welder }
+import ./inventories { inventory_of }
 
 data Lamp { power: Int }
 Lamp is phases.Rated { power as :watts_at(1) }
@@ -116,9 +117,7 @@ data Metered<N> { amps: N }
 Metered<N: phases.Rated> is phases.Rated { amps as :amperes }
 
 fn current_read_from<N: phases.Rated + Copy + Owned>(amps: N) -> Current {
-  var inventory = Inventory(230)
-  inventory.add([Metered { amps }])
-  inventory.devices[0].current
+  inventory_of([Metered { amps }]).devices[0].current
 }
 
 test "a Decimal keeps all nine places, however large it is" {

@@ -1,11 +1,10 @@
 // Types that have a power factor field, and leave no doubt about what it's for. test/refusals.sh
 // has those that do.
-import phases { Current, Inventory }
+import phases { Current }
+import ./inventories { inventory_of }
 
 fn current_of(device: any phases.Rated + Copy + Owned) -> Current {
-  var inventory = Inventory(230)
-  inventory.add([device])
-  inventory.devices[0].current
+  inventory_of([device]).devices[0].current
 }
 
 data Heater { power: Int, pf: F64 }

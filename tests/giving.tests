@@ -1,5 +1,6 @@
 // How a device comes by its priority.
 import phases { Device, Inventory, Place, Priority, Refusal }
+import ./inventories { inventory_of }
 
 data Unit { amps: Int? = 1, level: Int? = none, spare: Box<Unit>? = none, parts: List<Unit> = [] }
 
@@ -8,9 +9,7 @@ Unit is phases.Rated {
 }
 
 fn priorities_of<R: phases.Rated>(records: [R], priority: Priority? = none) -> List<Priority?> {
-  var inventory = Inventory(230)
-  inventory.add(records, priority)
-  inventory.devices.map(device => device.priority)
+  inventory_of(records, priority).devices.map(device => device.priority)
 }
 
 test "a device takes the most important of its own priority and its parts', at any depth" {

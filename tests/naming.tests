@@ -1,13 +1,12 @@
 // How a device comes by its name.
-import phases { Inventory, Refusal }
+import phases { Refusal }
+import ./inventories { inventory_of }
 
 data Heater { label: Text, power: Int = 2000 }
 Heater is phases.Rated { label as :name, power as :watts_at(1) }
 
 fn names_of(heaters: [Heater]) -> List<Text> {
-  var inventory = Inventory(230)
-  inventory.add(heaters)
-  inventory.devices.map(device => device.name)
+  inventory_of(heaters).devices.map(device => device.name)
 }
 
 test "a device with a blank name is called by its place, and any other name is kept exactly" {

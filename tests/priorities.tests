@@ -1,54 +1,34 @@
 // Plans for inventories whose devices have priorities.
 import phases { Amperes, Current, Device, Inventory, PhaseNumber, Plan, Priority, Subtotal }
 import random
-
-data Load { amps: Current, level: Priority? = none, leg: PhaseNumber? = none }
-Load is phases.Rated { amps as :amperes, level as :priority, leg as :phase }
-
-fn inventory_of(loads: [(Current, Priority?)]) -> Inventory {
-  var inventory = Inventory(230)
-  inventory.add(loads.map(((amps, level)) => Load { amps, level }))
-  inventory
-}
-
-fn ids(devices: [Device]) -> List<Int> { devices.map(device => Int(device.id)) }
-
-fn totals(plan: Plan) -> List<Current> { plan.phases.map(phase => phase.current).sorted() }
-
-// Each row has the priority, the count and current that are placed, and the same for the rest.
-fn rows(plan: Plan) -> List<(Priority?, Size, Current?, Size, Current?)> {
-  plan.summary().map(entry => {
-    (placed, out) = (entry.placed, entry.unplaced)
-    (entry.priority, placed.count, placed.current(), out.count, out.current())
-  })
-}
+import ./inventories { Load, ids, ranked, rows, totals }
 
 test "exit lights and a desk are kept in place of a heater" {
-  plan = inventory_of([(10, 3), (10, 3), (10, 3), (1, 1), (2, 2)]).plan([10, 10, 10])
-  expect totals(plan) == [3, 10, 10] and plan.unplaced.size == 1 and plan.is_best
+  plan = ranked([(10, 3), (10, 3), (10, 3), (1, 1), (2, 2)]).plan([10, 10, 10])
+  expect totals(plan).sorted() == [3, 10, 10] and plan.unplaced.size == 1 and plan.is_best
   expect rows(plan) == [(1, 1, 1, 0, 0), (2, 1, 2, 0, 0), (3, 2, 20, 1, 10)]
 }
 
 test "with no priorities, the heaters are kept" {
-  plan = inventory_of([(10, none), (10, none), (10, none), (1, none), (2, none)]).plan([10, 10, 10])
+  plan = ranked([(10, none), (10, none), (10, none), (1, none), (2, none)]).plan([10, 10, 10])
   expect ids(plan.unplaced) == [3, 4]
   expect rows(plan) == [(none, 3, 30, 2, 3)]
 }
 
 test "a device that fits nowhere doesn't hold back less important ones" {
-  plan = inventory_of([(20, 1), (6, 9), (4, none)]).plan([16, 16, 16])
-  expect ids(plan.unplaced) == [0] and totals(plan) == [0, 4, 6]
+  plan = ranked([(20, 1), (6, 9), (4, none)]).plan([16, 16, 16])
+  expect ids(plan.unplaced) == [0] and totals(plan).sorted() == [0, 4, 6]
   expect rows(plan) == [(1, 0, 0, 1, 20), (9, 1, 6, 0, 0), (none, 1, 4, 0, 0)]
 }
 
 test "the summary has no entries for no devices, and counts one that draws nothing" {
   expect Inventory(230).plan([16, 16, 16]).summary().is_empty()
-  expect rows(inventory_of([(0, 5)]).plan([0, 0, 0])) == [(5, 1, 0, 0, 0)]
+  expect rows(ranked([(0, 5)]).plan([0, 0, 0])) == [(5, 1, 0, 0, 0)]
 }
 
 test "the summary is exact even if its totals are too large for a Current" {
   most: Current = 9_223_372_036.854_775_807
-  [entry] = inventory_of(List.filled(5, (most, 1))).plan([most; 3]).summary() else never
+  [entry] = ranked(List.filled(5, (most, 1))).plan([most; 3]).summary() else never
   expect entry.placed == Subtotal { count: 3, nanoamperes: 3 * i128(most.units) }
   expect entry.unplaced == Subtotal { count: 2, nanoamperes: 2 * i128(most.units) }
   expect entry.placed.current() is none
@@ -92,7 +72,7 @@ test "any plan keeps the rules" (
   ratings: phases.Ratings,
   effort: u16,
 ) {
-  inventory = inventory_of(loads)
+  inventory = ranked(loads)
   expect_the_rules(inventory, inventory.plan(ratings, effort))
 }
 
@@ -101,7 +81,7 @@ test "so does one for everyday loads" (
   amperes: [u8; 3],
   effort: u16,
 ) {
-  inventory = inventory_of(loads.map(((tenths, level)) => (Current(Amperes(0.1) * tenths), level)))
+  inventory = ranked(loads.map(((tenths, level)) => (Current(Amperes(0.1) * tenths), level)))
   [l1, l2, l3] = amperes
   expect_the_rules(inventory, inventory.plan([Amperes(l1), Amperes(l2), Amperes(l3)], effort))
 }
@@ -131,12 +111,12 @@ test "thirty exit lights are kept among three hundred heaters, at any effort" {
 }
 
 test "important devices move between phases to make room for others" {
-  plan = inventory_of([(5, 1), (5, 1), (5, 1), (16, 2), (16, 2)]).plan([16, 16, 16])
-  expect plan.unplaced.is_empty() and totals(plan) == [15, 16, 16]
+  plan = ranked([(5, 1), (5, 1), (5, 1), (16, 2), (16, 2)]).plan([16, 16, 16])
+  expect plan.unplaced.is_empty() and totals(plan).sorted() == [15, 16, 16]
 }
 
 test "no amount of less important load is worth more than a little that's important" {
-  plan = inventory_of([(6, 1), (5, 1), (4, 1), (1, 2)]).plan([10, 0, 0])
+  plan = ranked([(6, 1), (5, 1), (4, 1), (1, 2)]).plan([10, 0, 0])
   expect ids(plan.phases[0].devices) == [0, 2] and ids(plan.unplaced) == [1, 3]
 }
 
@@ -158,7 +138,7 @@ test "a nanoampere of rounding isn't worth a less important lamp" {
 // 2,000 A that's left out would cover.
 test "the margin never lets a tiny device be left out for a less important one" {
   loads: List<(Current, Priority?)> = [(2000, 1), (2000, 1), (0.000_5, 1), (10, 2), (6, 2), (3, 2)]
-  plan = inventory_of(loads).plan([10, 2000, 0])
+  plan = ranked(loads).plan([10, 2000, 0])
   expect ids(plan.phases[0].devices) == [2, 4, 5] and plan.is_best
 }
 
@@ -272,7 +252,7 @@ test "small inventories of mixed priorities get one of the model's plans" {
   for _ in 0..200 {
     levels = List.filled_by(rng.between(2, 4), _ => Priority.of(rng.between(1, 10)))
     largest = rng.between(2, 8)
-    inventory = inventory_of(List.filled_by(rng.between(2, 6), _ => {
+    inventory = ranked(List.filled_by(rng.between(2, 6), _ => {
       (some_current(edit rng, largest), levels[rng.below(levels.size)])
     }))
 
@@ -304,8 +284,8 @@ test "an inventory with one priority gets the same plan as with none" (
 ) {
   [l1, l2, l3] = amperes
   ratings: phases.Ratings = [Amperes(l1), Amperes(l2), Amperes(l3)]
-  plain = inventory_of(amps.map(each => (Current(Amperes(each)), none))).plan(ratings, effort)
-  plan = inventory_of(amps.map(each => (Current(Amperes(each)), priority))).plan(ratings, effort)
+  plain = ranked(amps.map(each => (Current(Amperes(each)), none))).plan(ratings, effort)
+  plan = ranked(amps.map(each => (Current(Amperes(each)), priority))).plan(ratings, effort)
   expect plan.phases.map(phase => ids(phase.devices))
     == plain.phases.map(phase => ids(phase.devices))
   expect plan.is_best == plain.is_best

@@ -1,14 +1,9 @@
 // How a printed refusal quotes the integer that it refuses.
-import phases { Inventory }
+import phases
+import ./inventories { refusal_of }
 
 data Unit { amps: Int = 1, level: Int? = none, leg: Int? = none }
 Unit is phases.Rated { amps as :amperes, level as :priority, leg as :phase }
-
-fn refusal_of(device: any phases.Rated + Copy + Owned) -> Text {
-  var inventory = Inventory(230)
-  inventory.add([device]) catch refusal { return "{refusal}" }
-  "accepted"
-}
 
 test "an integer that a float can't hold isn't quoted as another" {
   expect refusal_of(Unit { level: 9_223_372_036_854_775_807 })

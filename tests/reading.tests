@@ -1,6 +1,6 @@
 // Compares `add` with a model that reads each field by hand, and so shares none of the code that
 // finds fields. The model gives the exact current, or the exact refusal.
-import phases { Amperes, Device, Inventory, Place, Reason, Refusal, Voltage, Volts }
+import phases { Amperes, Device, Inventory, Place, Reason, Refusal, Voltage }
 import random
 
 type Precise = Decimal(9)

@@ -1,5 +1,5 @@
 // Random inventories of up to 100 devices, each with its best score.
-import phases { PhaseNumber, Voltage }
+import phases { PhaseNumber }
 import random
 import ./models { Appliance, Batch }
 import ./trials { Solved, Trial, gigavolt }

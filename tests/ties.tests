@@ -1,38 +1,26 @@
 // Plans for inventories with tied devices. tests/priorities.tests compares them with a model.
-import phases { Amperes, Current, Device, Inventory, PhaseNumber, Plan, Priority }
-
-data Load { amps: Current, leg: PhaseNumber? = none, level: Priority? = none }
-Load is phases.Rated { amps as :amperes, leg as :phase, level as :priority }
-
-fn inventory_of(loads: [(Current, PhaseNumber?)]) -> Inventory {
-  var inventory = Inventory(230)
-  inventory.add(loads.map(((amps, leg)) => Load { amps, leg }))
-  inventory
-}
-
-fn ids(devices: [Device]) -> List<Int> { devices.map(device => Int(device.id)) }
-
-fn totals(plan: Plan) -> List<Current> { plan.phases.map(phase => phase.current) }
+import phases { Amperes, Current, Inventory, PhaseNumber, Priority }
+import ./inventories { Load, ids, rows, tied, totals }
 
 test "a rack that's wired to L3 stays there, and the rest are spread around it" {
-  plan = inventory_of([(10, 3), (6, none), (5, none), (5, none), (4, none)]).plan([16, 16, 16])
+  plan = tied([(10, 3), (6, none), (5, none), (5, none), (4, none)]).plan([16, 16, 16])
   expect ids(plan.phases[2].devices) == [0] and totals(plan) == [10, 10, 10] and plan.is_best
   expect plan.phases.flat_map(phase => phase.devices.map(device => device.phase))
     == [none, none, none, none, 3]
 }
 
 test "ties come before evenness" {
-  plan = inventory_of([(6, 1), (6, 1), (3, none), (3, none)]).plan([16, 16, 16])
+  plan = tied([(6, 1), (6, 1), (3, none), (3, none)]).plan([16, 16, 16])
   expect totals(plan) == [12, 3, 3] and plan.is_best
 }
 
 test "equal devices with different ties aren't interchangeable" {
-  plan = inventory_of([(5, 3), (5, 2), (5, 2), (5, none)]).plan([16, 16, 16])
+  plan = tied([(5, 3), (5, 2), (5, 2), (5, none)]).plan([16, 16, 16])
   expect plan.phases.map(phase => ids(phase.devices)) == [[3], [1, 2], [0]]
 }
 
 test "a tie on one of two equal breakers leaves the other for the rest" {
-  plan = inventory_of([(12, 2), (20, none), (8, none), (4, none)]).plan([32, 16, 16])
+  plan = tied([(12, 2), (20, none), (8, none), (4, none)]).plan([32, 16, 16])
   expect totals(plan) == [20, 12, 12] and ids(plan.phases[2].devices) == [2, 3]
 }
 
@@ -43,16 +31,11 @@ test "tied exit lights keep a heater off their phase" {
 
   plan = inventory.plan([10, 10, 10])
   expect totals(plan) == [10, 1, 10] and plan.unplaced.map(device => device.current) == [10]
-  rows = plan.summary().map(entry => {
-    (placed, out) = (entry.placed, entry.unplaced)
-    (entry.priority, placed.count, placed.current(), out.count, out.current())
-  })
-
-  expect rows == [(1, 1, 1, 0, 0), (3, 2, 20, 1, 10)]
+  expect rows(plan) == [(1, 1, 1, 0, 0), (3, 2, 20, 1, 10)]
 }
 
 test "thirty tied lamps are on L3, however little effort is given" {
-  var inventory = inventory_of(List.filled(60, (1, none)))
+  var inventory = tied(List.filled(60, (1, none)))
   inventory.add(List.filled(30, Load { amps: 1, leg: 3 }))
   expect totals(inventory.plan([100, 100, 100])) == [30, 30, 30]
 
@@ -62,12 +45,12 @@ test "thirty tied lamps are on L3, however little effort is given" {
 }
 
 test "a device that's too large for its own breaker is unplaced, though another would take it" {
-  plan = inventory_of([(20, 2), (4, none)]).plan([32, 16, 32])
+  plan = tied([(20, 2), (4, none)]).plan([32, 16, 32])
   expect ids(plan.unplaced) == [0] and plan.is_best
 }
 
 test "a tie doesn't make a device more important" {
-  expect ids(inventory_of([(1, 1), (10, none)]).plan([10, 0, 0]).unplaced) == [0]
+  expect ids(tied([(1, 1), (10, none)]).plan([10, 0, 0]).unplaced) == [0]
 }
 
 test "an important device moves over for a less important one that's tied" {
@@ -86,19 +69,19 @@ fn small_devices(amps: Current, leg: PhaseNumber?) -> List<Load> {
 }
 
 test "room is made for many small tied devices, even with no effort" {
-  var inventory = inventory_of(List.filled(20, (1, none)))
+  var inventory = tied(List.filled(20, (1, none)))
   inventory.add(List.filled(20, Load { amps: 0.5, leg: 3 }))
   expect totals(inventory.plan([each(Current(10), 100); 3], effort: 0)) == [10, 10, 10]
 }
 
 test "large devices are packed around small tied ones, however many there are" {
-  var inventory = inventory_of([50, 50, 40, 40, 30, 30, 30].map(amps => (Amperes(amps), none)))
+  var inventory = tied([50, 50, 40, 40, 30, 30, 30].map(amps => (Amperes(amps), none)))
   inventory.add(small_devices(30, leg: 1))
   expect inventory.plan([100, 100, 100], effort: 200_000).unplaced.is_empty()
 }
 
 test "small tied devices give way to large ones, if that supplies more" {
-  var inventory = inventory_of([50, 50, 40, 40, 30, 30, 30].map(amps => (Amperes(amps), none)))
+  var inventory = tied([50, 50, 40, 40, 30, 30, 30].map(amps => (Amperes(amps), none)))
   for leg in 1..=3 { inventory.add(small_devices(2, leg)) }
   expect totals(inventory.plan([90, 90, 90], effort: 200_000)) == [90, 90, 90]
 }
@@ -114,12 +97,12 @@ test "many important devices move over for less important tied ones, but aren't 
 }
 
 test "a small breaker is filled to its rating, if that's the most even" {
-  plan = inventory_of(List.filled(40, (1, none))).plan([10, 32, 32])
+  plan = tied(List.filled(40, (1, none))).plan([10, 32, 32])
   expect totals(plan) == [10, 15, 15] and plan.is_best
 }
 
 test "one inventory can be planned again and added to" {
-  var inventory = inventory_of([(6, none), (5, none), (4, none)])
+  var inventory = tied([(6, none), (5, none), (4, none)])
   expect ids(inventory.plan([5, 5, 5]).unplaced) == [0]
 
   usual = inventory.plan([16, 16, 16])
@@ -133,7 +116,7 @@ test "one inventory can be planned again and added to" {
 }
 
 test "every device can be tied, wherever the search is stopped" {
-  var inventory = inventory_of([(6, 1), (6, 1), (4, 1), (0, 2), (3, 3)])
+  var inventory = tied([(6, 1), (6, 1), (4, 1), (0, 2), (3, 3)])
   inventory.add([Load { amps: 3, leg: 3 }], each<Priority?>(none, 1))
   for effort in 0..400 {
     expect totals(inventory.plan([10, 10, 10], effort)) == [10, 0, 6]

@@ -1,5 +1,6 @@
 // How a device comes to be tied to a phase.
 import phases { Device, Inventory, PhaseNumber, Place, Refusal }
+import ./inventories { inventory_of, refusal_of }
 
 // It has parts both before and after its own phase.
 data Unit {
@@ -15,14 +16,7 @@ Unit is phases.Rated {
 }
 
 fn phases_of<R: phases.Rated>(records: [R]) -> List<PhaseNumber?> {
-  var inventory = Inventory(230)
-  inventory.add(records)
-  inventory.devices.map(device => device.phase)
-}
-
-fn refusal_of(unit: Unit) -> Text {
-  _ = phases_of([unit]) catch refusal { return "{refusal}" }
-  "accepted"
+  inventory_of(records).devices.map(device => device.phase)
 }
 
 test "a device shows the phase that it names, and a blank one ties nothing" {
