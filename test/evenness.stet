@@ -4,8 +4,8 @@
 // The search isn't bound to find the best plan. The floors below are just under what it reaches
 // today, so that a change can't make it worse unnoticed.
 import random
-import /tests/samples
-import /tests/trials { check }
+import /tests/support/samples
+import /tests/support/trials { check }
 
 fn main() {
   var rng = random.new(1)

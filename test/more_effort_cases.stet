@@ -1,8 +1,8 @@
 // Particular inventories at more than the usual effort. The drawn ones are in a script of their own
 // beside this, so that each takes well under a minute.
 import phases { default_effort }
-import /tests/models { Batch }
-import /tests/trials { Trial }
+import /tests/support/models { Batch }
+import /tests/support/trials { Trial }
 
 fn check_full_supply() {
   trial = Trial.on_breakers(

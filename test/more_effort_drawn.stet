@@ -1,8 +1,8 @@
 // Compares drawn inventories' usual plans with those of a longer search.
 import phases { PhaseNumber, default_effort }
 import random
-import /tests/models { Batch }
-import /tests/trials { Trial }
+import /tests/support/models { Batch }
+import /tests/support/trials { Trial }
 
 // Dozens of devices of a few sizes, on a supply that's about full.
 fn some_trial(edit rng: random.Rng, priorities: Int, has_ties: Bool) -> Trial {

@@ -2,7 +2,7 @@
 // their current could be poured in like water, and times them.
 import phases { Amperes, Current, Inventory, PhaseNumber, Plan, Priority }
 import random
-import /tests/inventories { Load }
+import /tests/support/inventories { Load }
 
 // No device draws more than this many nanoamperes.
 const largest = 2_000_000_000

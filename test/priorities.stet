@@ -2,8 +2,8 @@
 // effort. The search isn't bound to find those, but today it does, and a change that made it worse
 // shouldn't go unnoticed.
 import random
-import /tests/samples
-import /tests/trials { check }
+import /tests/support/samples
+import /tests/support/trials { check }
 
 fn main() {
   var rng = random.new(1)

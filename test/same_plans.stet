@@ -3,7 +3,7 @@
 // covers every device's place in 300 plans. Take new ones only if a change is meant to alter plans.
 import phases { Amperes, Current, Inventory, PhaseNumber, Plan, Priority }
 import random
-import /tests/models { Appliance }
+import /tests/support/models { Appliance }
 
 fn some_plan(edit rng: random.Rng, max_count: Size, levels: Int, has_ties: Bool) -> Plan {
   sizes = List.filled_by(rng.between(1, max_count), _ => rng.between(0, 30) * 100)

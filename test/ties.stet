@@ -1,8 +1,8 @@
 // Compares plans for 18 to 90 devices, some of them tied, with the best there are, at the default
 // effort. As in test/priorities.stet, the search isn't bound to find those, but today it does.
 import random
-import /tests/samples
-import /tests/trials { check }
+import /tests/support/samples
+import /tests/support/trials { check }
 
 fn main() {
   var rng = random.new(1)

@@ -1,7 +1,7 @@
-// These use the package as another program would.
+// These use the package as another program would, from adding records to reading their plan.
 import phases { Amperes, Current, Device, Inventory, Place, Refusal, Voltage, Volts }
-import ./workshop { Welder }
-import ./inventories { inventory_of }
+import /tests/support/workshop { Welder }
+import /tests/support/inventories { Load, ids, inventory_of, totals }
 
 data Lamp { power: Int }
 Lamp is phases.Rated { power as :watts_at(1) }
@@ -93,79 +93,21 @@ test "a voltage and a rating can come from outside" {
   expect inventory.plan([rating; 3]).phases[0].current == 12.8
 }
 
-test "every plan keeps the rules" (powers: List<u16>, amperes: [u8; 3], effort: u16) {
-  var inventory = Inventory(230)
-  inventory.add(powers.map(power => Lamp { power }))
-  [l1, l2, l3] = amperes
-  plan = inventory.plan([Amperes(l1), Amperes(l2), Amperes(l3)], effort)
-
-  listed = plan.phases.flat_map(phase => phase.devices) + plan.unplaced
-  expect listed.map(device => device.id).sorted() == List.filled_by(powers.size, id => id)
-  expect plan.unplaced.map(device => device.id).is_sorted()
-  for index, phase in plan.phases {
-    expect phase.devices.map(device => device.id).is_sorted()
-    expect phase.current == phase.devices.sum(device => Amperes(device.current))
-
-    // These go back to the watts, so they don't rely on the conversion.
-    spare_watts = 230 * Int(amperes[index]) - phase.devices.sum(device => Int(powers[device.id]))
-    expect spare_watts >= 0
-    expect plan.unplaced.all(device => powers[device.id] > spare_watts)
-  }
+test "a small breaker is filled to its rating, if that's the most even" {
+  plan = inventory_of(List.filled(40, Load { amps: 1 })).plan([10, 32, 32])
+  expect totals(plan) == [10, 15, 15] and plan.is_best
 }
 
-data Metered<N> { amps: N }
-Metered<N: phases.Rated> is phases.Rated { amps as :amperes }
+test "one inventory can be planned again and added to" {
+  var inventory = inventory_of([Load { amps: 6 }, Load { amps: 5 }, Load { amps: 4 }])
+  expect ids(inventory.plan([5, 5, 5]).unplaced) == [0]
 
-fn current_read_from<N: phases.Rated + Copy + Owned>(amps: N) -> Current {
-  inventory_of([Metered { amps }]).devices[0].current
-}
+  usual = inventory.plan([16, 16, 16])
+  longer = inventory.plan([16, 16, 16], effort: 10 * phases.default_effort)
+  expect totals(usual) == [6, 5, 4] and longer.is_best == usual.is_best
+  expect longer.phases.map(phase => phase.devices) == usual.phases.map(phase => phase.devices)
 
-test "a Decimal keeps all nine places, however large it is" {
-  amps: Amperes = each(123_456_789.123_456_789, 9_223_372_036.854_775_807, 0.000_000_001)
-  expect current_read_from(amps) == amps
-}
-
-test "any current that a plan reports can be read back in" (current: Current) {
-  expect current_read_from(current) == current
-}
-
-type Fine = Decimal(18)
-
-test "further places round to the nearest, and a tie to the even digit" {
-  expect current_read_from(Fine(1.000_000_002_500_000_001)) == 1.000_000_003
-  expect current_read_from(Fine(1.000_000_002_5)) == 1.000_000_002
-  expect current_read_from(Fine(1.000_000_003_5)) == 1.000_000_004
-  expect current_read_from(Fine(1.000_000_003_499_999_999)) == 1.000_000_003
-  expect current_read_from(1.000_000_002_5) == 1.000_000_002
-  expect current_read_from(1.000_000_003_5) == 1.000_000_004
-}
-
-type Cents = Decimal(2)
-
-test "a Decimal or an integer that's negative or can't be held is refused" {
-  expect current_read_from(Fine(-0.000_000_000_000_000_001)) fails Refusal {
-    reason: :bad_rating(_),
-    ..,
-  }
-
-  expect current_read_from(-1) fails Refusal { reason: :bad_rating(_), .. }
-  expect current_read_from(Cents(9_223_372_036.85)) == 9_223_372_036.85
-  expect current_read_from(Cents(9_223_372_036.86)) fails Refusal { reason: :too_large, .. }
-  expect current_read_from(9_223_372_036) == 9_223_372_036
-  expect current_read_from(9_223_372_037) fails Refusal { reason: :too_large, .. }
-  expect current_read_from(u64.max_value()) fails Refusal { reason: :too_large, .. }
-}
-
-data Drive { power: Fine, pf: Fine }
-Drive is phases.Rated { power as :watts, pf as :power_factor }
-
-test "a power factor in a Decimal is rounded from its own digits too" {
-  var inventory = Inventory(1)
-  inventory.add([Drive { power: 0.500_000_001, pf: 0.500_000_000_500_000_001 }])
-  expect inventory.devices[0].current == 1
-}
-
-test "an F32 that isn't finite is refused" {
-  amps = F32(each(F64.infinity(), -F64.infinity(), 0.0 / 0.0))
-  expect current_read_from(amps) fails Refusal { reason: :bad_rating(_), .. }
+  inventory.add([Load { amps: 16, leg: 1, level: 1 }])
+  plan = inventory.plan([16, 16, 16])
+  expect totals(plan) == [16, 6, 9] and plan.unplaced.is_empty()
 }

@@ -1,9 +1,9 @@
 // These cut the search short, to see that `is_best` stays honest. test/evenness.stet checks how
 // good the plans are at the default effort.
 import random
-import ./models { Batch, Score }
-import ./samples
-import ./trials { Solved, Trial, gigavolt }
+import /tests/support/models { Batch, Score }
+import /tests/support/samples
+import /tests/support/trials { Solved, Trial, gigavolt }
 
 type Small = Int where 0 <= it <= 6
 type Few = List<(Small, Small)> where it.size <= 3

@@ -1,6 +1,6 @@
 // How a device comes by its priority.
 import phases { Device, Inventory, Place, Priority, Refusal }
-import ./inventories { inventory_of }
+import /tests/support/inventories { inventory_of }
 
 data Unit { amps: Int? = 1, level: Int? = none, spare: Box<Unit>? = none, parts: List<Unit> = [] }
 

@@ -1,6 +1,6 @@
 // How a printed refusal quotes the integer that it refuses.
 import phases
-import ./inventories { refusal_of }
+import /tests/support/inventories { refusal_of }
 
 data Unit { amps: Int = 1, level: Int? = none, leg: Int? = none }
 Unit is phases.Rated { amps as :amperes, level as :priority, leg as :phase }

@@ -1,6 +1,6 @@
-// Plans for inventories with tied devices. tests/priorities.tests compares them with a model.
+// Plans for inventories with tied devices. arrangements.tests has a model for them.
 import phases { Amperes, Current, Inventory, PhaseNumber, Priority }
-import ./inventories { Load, ids, rows, tied, totals }
+import /tests/support/inventories { Load, ids, rows, tied, totals }
 
 test "a rack that's wired to L3 stays there, and the rest are spread around it" {
   plan = tied([(10, 3), (6, none), (5, none), (5, none), (4, none)]).plan([16, 16, 16])
@@ -94,25 +94,6 @@ test "many important devices move over for less important tied ones, but aren't 
 
   plan = inventory.plan([100, 100, 100], effort: each(0, 100_000))
   expect plan.summary().map(entry => entry.placed.count) == [70, 88, 2]
-}
-
-test "a small breaker is filled to its rating, if that's the most even" {
-  plan = tied(List.filled(40, (1, none))).plan([10, 32, 32])
-  expect totals(plan) == [10, 15, 15] and plan.is_best
-}
-
-test "one inventory can be planned again and added to" {
-  var inventory = tied([(6, none), (5, none), (4, none)])
-  expect ids(inventory.plan([5, 5, 5]).unplaced) == [0]
-
-  usual = inventory.plan([16, 16, 16])
-  longer = inventory.plan([16, 16, 16], effort: 10 * phases.default_effort)
-  expect totals(usual) == [6, 5, 4] and longer.is_best == usual.is_best
-  expect longer.phases.map(phase => phase.devices) == usual.phases.map(phase => phase.devices)
-
-  inventory.add([Load { amps: 16, leg: 1, level: 1 }])
-  plan = inventory.plan([16, 16, 16])
-  expect totals(plan) == [16, 6, 9] and plan.unplaced.is_empty()
 }
 
 test "every device can be tied, wherever the search is stopped" {

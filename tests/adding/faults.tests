@@ -1,6 +1,6 @@
 // Which fault is refused when a record has several, and what's added once they're mended.
 import phases { Device, Refusal }
-import ./inventories { inventory_of, refusal_of }
+import /tests/support/inventories { inventory_of, refusal_of }
 
 data Unit {
   label: Text = "",

@@ -1,6 +1,6 @@
 // How a device comes by its name.
 import phases { Refusal }
-import ./inventories { inventory_of }
+import /tests/support/inventories { inventory_of }
 
 data Heater { label: Text, power: Int = 2000 }
 Heater is phases.Rated { label as :name, power as :watts_at(1) }

@@ -1,7 +1,7 @@
 // Types that have a power factor field, and leave no doubt about what it's for. test/refusals.sh
 // has those that do.
 import phases { Current }
-import ./inventories { inventory_of }
+import /tests/support/inventories { inventory_of }
 
 fn current_of(device: any phases.Rated + Copy + Owned) -> Current {
   inventory_of([device]).devices[0].current

@@ -1,6 +1,6 @@
 // How a device comes to be tied to a phase.
 import phases { Device, Inventory, PhaseNumber, Place, Refusal }
-import ./inventories { inventory_of, refusal_of }
+import /tests/support/inventories { inventory_of, refusal_of }
 
 // It has parts both before and after its own phase.
 data Unit {

@@ -2,9 +2,9 @@
 // supplies, or how evenly.
 import phases { Amperes, Current, Inventory, Volts }
 import random
-import ./models
-import ./samples
-import ./trials
+import /tests/support/models
+import /tests/support/samples
+import /tests/support/trials
 
 data Plate {
   watts: Int? = none,
