@@ -9,11 +9,12 @@ pub Currents is vector
 // This is 2^53 nanoamperes, or about nine million amperes.
 pub const exact_limit = 9_007_199_254_740_992.0
 
-pub fn nanoamperes(current: Current) -> F64 { F64(current.units) }
+// A current as the search counts it, which is in nanoamperes.
+pub fn as_float(current: Current) -> F64 { F64(current.units) }
 
 pub fn Currents.of(ratings: Ratings) -> Currents {
   [l1, l2, l3] = ratings
-  Currents { phases: [nanoamperes(l1), nanoamperes(l2), nanoamperes(l3)] }
+  Currents { phases: [as_float(l1), as_float(l2), as_float(l3)] }
 }
 
 // A load on one phase, with nothing on the other two.
@@ -35,7 +36,8 @@ pub fn Currents.highest(self) -> F64 { max(@phases[0], max(@phases[1], @phases[2
 
 pub fn Currents.sum(self) -> F64 { @phases[0] + @phases[1] + @phases[2] }
 
-pub fn Currents.spread(self) -> F64 { @highest() - @lowest() }
+// How uneven the phases are.
+pub fn Currents.gap(self) -> F64 { @highest() - @lowest() }
 
 // Of two phases that are level, the earlier comes first.
 pub fn Currents.lightest_first(self) -> [PhaseIndex; 3] {

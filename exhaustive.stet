@@ -62,8 +62,8 @@ pub fn Puzzle.solve(self, to_beat: Score<n>, max_steps: Int) -> Outcome<n> {
 fn Puzzle.might_beat(self, best: Score<n>, tally: Tally<n>, remaining: [F64; n]) -> Bool {
   smallest = @loads[@loads.size - 1].current
   var room = 0.0
-  for gap in (@ratings - tally.totals).phases {
-    if gap >= smallest { room += gap }
+  for spare in (@ratings - tally.totals).phases {
+    if spare >= smallest { room += spare }
   }
 
   if n > 1 { room = min(room, @unreserved(tally)) }
@@ -85,7 +85,7 @@ fn Puzzle.might_beat(self, best: Score<n>, tally: Tally<n>, remaining: [F64; n])
   lighter_pair = (totals.sum() - totals.highest() + placeable) / 2.0
   lightest = min(min(totals.lowest() + placeable, lighter_pair), min(mean, @ratings.lowest()))
   heaviest = max(totals.highest(), (totals.sum() + needed) / 3.0)
-  max(heaviest - lightest, 0.0) < best.spread
+  max(heaviest - lightest, 0.0) < best.gap
 }
 
 // Adds a branch for each choice for the next load, so that the lightest phase is tried first.

@@ -2,7 +2,7 @@ import random
 import ./helpers { is_within, loads_of }
 import ./plans { phase_indexes }
 
-const anything = Score { unplaced: [1e9], spread: 0.0 }
+const anything = Score { unplaced: [1e9], gap: 0.0 }
 
 fn puzzle_of(loads: [Load], start: Tally<1> = Tally {}) -> Puzzle<1> {
   Puzzle { loads, start, ratings: Currents {} + 16 }
@@ -15,7 +15,7 @@ test "loads are fitted around the ones that are already there" {
 }
 
 test "a layout that only ties isn't reported" {
-  outcome = puzzle_of(loads_of([5.0, 5.0, 4.0])).solve(Score { unplaced: [0.0], spread: 1.0 }, 1000)
+  outcome = puzzle_of(loads_of([5.0, 5.0, 4.0])).solve(Score { unplaced: [0.0], gap: 1.0 }, 1000)
   expect outcome.is_finished and outcome.better is none
 }
 
@@ -51,7 +51,7 @@ test "a puzzle with a start gets the model's score, however narrowly that beats 
 
     puzzle = Puzzle { loads, start, ratings }
     best = best_from(start, loads, ratings)
-    for rival in [anything, Score { ..best, spread: best.spread + 1.0 }] {
+    for rival in [anything, Score { ..best, gap: best.gap + 1.0 }] {
       outcome = puzzle.solve(rival, 1_000_000)
       layout = outcome.better else panic("it found nothing")
       expect outcome.is_finished and layout.tally.score() == best
@@ -66,16 +66,16 @@ test "a puzzle with a start gets the model's score, however narrowly that beats 
 }
 
 // The model. It returns none if every layout leaves out more than the allowance.
-fn least_spread(tally: Tally<1>, loads: [Load], ratings: Currents, allowance: F64) -> F64? {
+fn least_gap(tally: Tally<1>, loads: [Load], ratings: Currents, allowance: F64) -> F64? {
   if tally.unplaced[0] > allowance or not is_within(tally.totals, ratings) { return none }
 
-  load = loads.first() else return tally.totals.spread()
+  load = loads.first() else return tally.totals.gap()
   choices: List<PhaseIndex?> = [0, 1, 2, none]
-  spreads = choices.filter_map(choice => {
-    least_spread(tally.plus(load, choice), loads[1..], ratings, allowance)
+  gaps = choices.filter_map(choice => {
+    least_gap(tally.plus(load, choice), loads[1..], ratings, allowance)
   })
 
-  spreads.min()
+  gaps.min()
 }
 
 test "within its allowance, a puzzle gets the most even layout" {
@@ -86,12 +86,12 @@ test "within its allowance, a puzzle gets the most even layout" {
     for index in phase_indexes { ratings += Currents.on(index, F64(4 + 3 * rng.below(3))) }
 
     allowance = best_from(Tally<1> {}, loads, ratings).unplaced[0] + F64(rng.below(5))
-    spread = least_spread(Tally {}, loads, ratings, allowance) else panic("the best is allowed")
+    gap = least_gap(Tally {}, loads, ratings, allowance) else panic("the best is allowed")
     puzzle = Puzzle { loads, start: Tally {}, ratings, goal: Goal { allowances: [allowance] } }
-    outcome = puzzle.solve(Score { unplaced: [allowance], spread: spread + 1.0 }, 1_000_000)
+    outcome = puzzle.solve(Score { unplaced: [allowance], gap: gap + 1.0 }, 1_000_000)
     layout = outcome.better else panic("it found nothing")
-    expect layout.tally.unplaced[0] <= allowance and layout.tally.totals.spread() == spread
-    expect puzzle.solve(Score { unplaced: [allowance], spread }, 1_000_000).better is none
+    expect layout.tally.unplaced[0] <= allowance and layout.tally.totals.gap() == gap
+    expect puzzle.solve(Score { unplaced: [allowance], gap }, 1_000_000).better is none
   }
 }
 
@@ -109,10 +109,7 @@ test "with several ranks, a puzzle gets the model's score" {
 
     puzzle = Puzzle { loads, start, ratings }
     best = best_from(start, loads, ratings)
-    for rival in [
-      Score { ..best, unplaced: [1e9; 3] },
-      Score { ..best, spread: best.spread + 1.0 },
-    ] {
+    for rival in [Score { ..best, unplaced: [1e9; 3] }, Score { ..best, gap: best.gap + 1.0 }] {
       expect puzzle.solve(rival, 1_000_000).better?.tally.score() == best
     }
 
@@ -139,10 +136,7 @@ test "with tied loads, a puzzle gets the model's score" {
 
     puzzle = Puzzle { loads, start, ratings }
     best = best_from(start, loads, ratings)
-    for rival in [
-      Score { ..best, unplaced: [1e9; 3] },
-      Score { ..best, spread: best.spread + 1.0 },
-    ] {
+    for rival in [Score { ..best, unplaced: [1e9; 3] }, Score { ..best, gap: best.gap + 1.0 }] {
       expect puzzle.solve(rival, 1_000_000).better?.tally.score() == best
     }
 

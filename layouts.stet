@@ -16,7 +16,7 @@ pub fn Load.fits(self, index: PhaseIndex, totals: Currents, ratings: Currents) -
 
 // Lower is better. Leaving out less current of each rank in turn comes first, and then the gap
 // between the heaviest phase and the lightest.
-pub data Score<n> { unplaced: [F64; n], spread: F64 }
+pub data Score<n> { unplaced: [F64; n], gap: F64 }
 pub Score is Ordered
 
 // Where the current has gone so far.
@@ -43,7 +43,7 @@ pub data Goal<n> { allowances: [F64; n] = [0.0; n], minds_evenness: Bool = true 
 pub fn Tally.score(self, goal: Goal<n> = Goal {}) -> Score<n> {
   var unplaced = @unplaced
   for rank in 0..n { unplaced[rank] = max(unplaced[rank], goal.allowances[rank]) }
-  Score { unplaced, spread: if goal.minds_evenness { @totals.spread() } else { 0.0 } }
+  Score { unplaced, gap: if goal.minds_evenness { @totals.gap() } else { 0.0 } }
 }
 
 // A choice for each of a list's first loads, and what those add up to.

@@ -260,7 +260,7 @@ pub spec fn keeps_ties(phases: [Phase; 3]) -> Bool {
 }
 
 pub spec fn Plan.trips_no_breaker(self, ratings: Ratings) -> Bool {
-  every index in 0..3 { nanoamperes(@phases[index].devices) <= ratings[index].units }
+  every index in 0..3 { drawn_by(@phases[index].devices) <= ratings[index].units }
 }
 
 pub spec fn Plan.reports(self, ratings: Ratings) -> Bool {
@@ -271,7 +271,7 @@ pub spec fn Plan.leaves_out_none_that_fits(self, ratings: Ratings) -> Bool {
   every device in @unplaced {
     every index in 0..3 {
       if may_use(device, index) {
-        nanoamperes(@phases[index].devices) + device.current.units > ratings[index].units
+        drawn_by(@phases[index].devices) + device.current.units > ratings[index].units
       }
     }
   }
@@ -303,4 +303,4 @@ spec fn staying(devices: [Device], level: Int) -> Int {
   devices.sum(device => if level_of(device) <= level { device.current.units } else { 0 })
 }
 
-spec fn nanoamperes(devices: [Device]) -> Int { devices.sum(device => device.current.units) }
+spec fn drawn_by(devices: [Device]) -> Int { devices.sum(device => device.current.units) }

@@ -36,7 +36,7 @@ pub fn current_of(record: Record, voltage: Voltage) -> Current fails Fault {
 
   var currents = List<Current>()
   for done, field in record.fields {
-    invariant nanoamperes(currents)
+    invariant total_of(currents)
       == record.fields[..done].sum(each => reading_spec.drawn_by_field(each, stated, voltage))
     invariant every i in 0..done { reading_spec.is_sound(record.fields[i], stated) }
     invariant currents.is_empty()
@@ -74,7 +74,7 @@ pub fn current_of(record: Record, voltage: Voltage) -> Current fails Fault {
 
   var total: Amperes = 0
   for done, current in currents {
-    invariant total.units == nanoamperes(currents[..done])
+    invariant total.units == total_of(currents[..done])
 
     total = total.checked_add(current) else fail Fault { reason: :too_large }
   }
@@ -85,7 +85,7 @@ pub fn current_of(record: Record, voltage: Voltage) -> Current fails Fault {
 fn currents_of_parts(value: Value, voltage: Voltage) -> List<Current> fails Fault {
   claim if succeeds {
     reading_spec.parts_need_no_guess(value)
-      and nanoamperes(result) == reading_spec.drawn_by_parts(value, voltage)
+      and total_of(result) == reading_spec.drawn_by_parts(value, voltage)
       and result.is_empty() == not reading_spec.has_a_part(value)
   }
 
@@ -106,7 +106,7 @@ fn currents_of_parts(value: Value, voltage: Voltage) -> List<Current> fails Faul
   currents
 }
 
-spec fn nanoamperes(currents: [Current]) -> Int { currents.sum(current => current.units) }
+spec fn total_of(currents: [Current]) -> Int { currents.sum(current => current.units) }
 
 fn rating<D: Decimal>(field: Field, amount: Amount) -> D fails Fault {
   given = amount.given

@@ -2,7 +2,7 @@
 part ties, triage
 
 import random
-import ./currents { Currents, exact_limit, nanoamperes }
+import ./currents { Currents, exact_limit, as_float }
 import ./exhaustive { Puzzle }
 import ./layouts { Goal, Layout, Load, Score, Tally, passes_over }
 import ./plans { Device, PhaseIndex, Ratings }
@@ -21,7 +21,7 @@ const max_margin = 1_000_000.0
 // A choice for each device, in the same order. `is_best` says that no better one exists.
 pub data Proposal { choices: List<PhaseIndex?>, is_best: Bool }
 
-// The loads are in order, largest first, since small ones can fill the gaps that are left. They're
+// The loads are in order, largest first, since small ones can fill the room that's left. They're
 // added to `start`, which counts any others that can't be moved.
 type Search<n> {
   loads: List<Load>,
@@ -52,7 +52,7 @@ pub fn propose(devices: [Device], ratings: Ratings, effort: Size = default_effor
   if has_ties { order.sort_by_int(at => devices[at].phase else 4) }
   order.sort_by_int(at => -sizes[at].units)
 
-  var loads = order.map(at => Load { current: nanoamperes(sizes[at]) })
+  var loads = order.map(at => Load { current: as_float(sizes[at]) })
   if is_mixed {
     for position, at in order { loads[position].rank = rank_of(devices[at].priority) }
   }
@@ -172,7 +172,7 @@ fn even_out_within_margin(edit search: Search<1>, max_steps: Int) {
 
   // A gap that's within the margin is as good, and ruling those out could take every step.
   allowances = [least + margin]
-  to_beat = Score { unplaced: allowances, spread: search.best.tally.totals.spread() - margin }
+  to_beat = Score { unplaced: allowances, gap: search.best.tally.totals.gap() - margin }
   puzzle = Puzzle {
     loads: search.loads,
     start: Tally<1> {},

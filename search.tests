@@ -58,8 +58,8 @@ test "evenness only comes first within a millionth of what's left out, and a mil
   extra = each(Amperes.units(1), margin, margin + 0.000_000_001)
   large = Current(35 + extra)
   currents = List.filled(too_many + 2, large) + [25, 20, 20, 15]
-  spread = score_of(plan_for(currents, [46, 46, 46])).1
-  expect spread == if extra <= margin { 5 - extra } else { 10 - extra }
+  gap = score_of(plan_for(currents, [46, 46, 46])).1
+  expect gap == if extra <= margin { 5 - extra } else { 10 - extra }
 }
 
 test "a search with no effort doesn't call its answer the best" {
@@ -120,10 +120,10 @@ test "reworking groups evens out what largest first leaves, and keeps its tally 
   var rng = random.new(each(0..3))
   loads = loads_of(List.filled_by(100, _ => F64(rng.between(50_000, 100_000))).sorted().reversed())
   var search = Search<1>.new(loads, Currents {} + 1e9)
-  expect search.best.tally.totals.spread() > 10_000.0
+  expect search.best.tally.totals.gap() > 10_000.0
 
   _ = search.rework_groups(500_000)
-  expect search.best.tally.totals.spread() < 100.0
+  expect search.best.tally.totals.gap() < 100.0
 
   var recounted = Tally<1> {}
   for at, load in loads { recounted = recounted.plus(load, search.best.choices[at]) }
@@ -154,7 +154,7 @@ test "no search is worse than largest first, and its choices are all followed" (
   devices = devices_of(currents)
   proposal = propose(devices, ratings, effort)
   plan = assemble(devices, ratings, proposal.choices)
-  if currents.sum(nanoamperes) < exact_limit {
+  if currents.sum(as_float) < exact_limit {
     expect score_of(plan_for(currents, ratings, effort: 0)) >= score_of(plan)
     for device in devices {
       if proposal.choices[device.id] is some(index) {

@@ -11,7 +11,7 @@ pub fn loses_to(plan: Plan, other: Plan, ratings: Ratings) -> Bool {
     if (ours[rank] - theirs[rank]).abs() > margin { return ours[rank] > theirs[rank] }
   }
 
-  spread(plan) > spread(other)
+  gap(plan) > gap(other)
 }
 
 // The nanoamperes that are left out of each rank.
@@ -26,7 +26,8 @@ fn shortfalls(plan: Plan, ratings: Ratings) -> [i128; rank_count] {
   totals
 }
 
-fn spread(plan: Plan) -> Int {
+// Currents.gap is the search's. It uses floats for speed, so it isn't exact for every plan.
+fn gap(plan: Plan) -> Int {
   [l1, l2, l3] = plan.phases
   (
     max(l1.current, max(l2.current, l3.current)) - min(l1.current, min(l2.current, l3.current))
@@ -42,7 +43,7 @@ pub spec fn is_worse(plan: Plan, other: Plan, ratings: Ratings) -> Bool {
   }
 
   wins_a_priority = any level in 1..=10 { leaves_out_more(other, plan, ratings, level) }
-  loses_by_priority or (not wins_a_priority and gap(plan) > gap(other))
+  loses_by_priority or (not wins_a_priority and spec_gap(plan) > spec_gap(other))
 }
 
 // The difference is over a millionth, or over a milliampere.
@@ -66,7 +67,7 @@ spec fn could_be_placed(device: Device, ratings: Ratings) -> Bool {
   any index in 0..3 { may_use(device, index) and device.current <= ratings[index] }
 }
 
-spec fn gap(plan: Plan) -> Int {
+spec fn spec_gap(plan: Plan) -> Int {
   [l1, l2, l3] = plan.phases
   (a, b, c) = (l1.current.units, l2.current.units, l3.current.units)
   max((a - b).abs(), max((b - c).abs(), (c - a).abs()))
