@@ -1,6 +1,6 @@
 // What a plan is, and the only code that can make one. It takes a proposal from elsewhere and
 // trusts none of it, so a plan's rules hold whatever the search does.
-import ./priorities { Priority, Rank, rank_count, rank_of }
+import ./priorities { Priority, Rank, rank_count, rank_of, spec_rank }
 import ./summaries { SummaryEntry }
 import ./units { Current }
 
@@ -65,7 +65,7 @@ fn Phase.sort(edit self) {
   claim @rating == old @rating
     and @current == old @current
     and is_permutation(@devices, old @devices)
-  claim every level in 1..=10 { staying(@devices, level) == staying(old @devices, level) }
+  claim every rank in 0..rank_count { staying(@devices, rank) == staying(old @devices, rank) }
 
   @devices.sort_by(device => device.id)
 }
@@ -87,18 +87,21 @@ pub fn assemble(devices: [Device], ratings: Ratings, proposal: [PhaseIndex?]) ->
     invariant keeps_ties(phases)
     invariant every each: Device {
       times_placed(phases, each) + unplaced.count_of(each)
-        == if level_of(each) <= rank { devices.count_of(each) } else { 0 }
+        == if spec_rank(each.priority) < rank { devices.count_of(each) } else { 0 }
     }
 
     invariant every index in 0..3 {
-      every level in 1..=10 {
-        if level >= rank {
-          staying(phases[index].devices, level) == phases[index].current.units
+      every other in 0..rank_count {
+        if other >= rank - 1 {
+          staying(phases[index].devices, other) == phases[index].current.units
         }
       }
     }
 
-    invariant every each in unplaced { level_of(each) <= rank and is_shut_out(each, phases) }
+    invariant every each in unplaced {
+      spec_rank(each.priority) < rank and is_shut_out(each, phases)
+    }
+
     invariant every each in unplaced {
       every index in 0..3 {
         if may_use(each, index) { not phases[index].has_room_for(each) }
@@ -111,9 +114,9 @@ pub fn assemble(devices: [Device], ratings: Ratings, proposal: [PhaseIndex?]) ->
     waiting = place_as_proposed(edit phases, devices, proposal, rank)
     spec between = phases
     left_over = place_anywhere(edit phases, waiting)
-    prove only_gained(phases, between, rank + 1)
-    prove only_gained(phases, before, rank + 1)
-    prove every each in left_over { level_of(each) == rank + 1 }
+    prove only_gained(phases, between, rank)
+    prove only_gained(phases, before, rank)
+    prove every each in left_over { spec_rank(each.priority) == rank }
     unplaced.append(left_over)
   }
 
@@ -125,7 +128,7 @@ pub fn assemble(devices: [Device], ratings: Ratings, proposal: [PhaseIndex?]) ->
 }
 
 fn ranks_used(devices: [Device]) -> [Bool; rank_count] {
-  claim every device in devices { result[level_of(device) - 1] }
+  claim every device in devices { result[spec_rank(device.priority)] }
 
   var is_used = [false; rank_count]
   for device in devices { is_used[rank_of(device.priority)] = true }
@@ -146,18 +149,18 @@ fn place_as_proposed(
   claim every each: Device {
     times_placed(phases, each) + result.count_of(each)
       == times_placed(old phases, each)
-        + if level_of(each) == rank + 1 { devices.count_of(each) } else { 0 }
+        + if spec_rank(each.priority) == rank { devices.count_of(each) } else { 0 }
   }
 
-  claim every each in result { level_of(each) == rank + 1 }
-  claim only_gained(phases, old phases, rank + 1)
+  claim every each in result { spec_rank(each.priority) == rank }
+  claim only_gained(phases, old phases, rank)
 
   var waiting = List<Device>()
   for at, device in devices {
     invariant every each: Device {
       times_placed(phases, each) + waiting.count_of(each)
         == times_placed(old phases, each)
-          + if level_of(each) == rank + 1 { devices[..at].count_of(each) } else { 0 }
+          + if spec_rank(each.priority) == rank { devices[..at].count_of(each) } else { 0 }
     }
 
     if rank_of(device.priority) != rank { continue }
@@ -187,15 +190,17 @@ fn place_anywhere(edit phases: [Phase; 3], take devices: List<Device>) -> List<D
     }
   }
 
-  claim every level in 1..=10 {
-    if devices.all(each => level_of(each) == level) { only_gained(phases, old phases, level) }
+  claim every rank in 0..rank_count {
+    if devices.all(each => spec_rank(each.priority) == rank) {
+      only_gained(phases, old phases, rank)
+    }
   }
 
   var unplaced = List<Device>()
   for device in take devices {
-    invariant every level in 1..=10 {
-      if (old devices).all(each => level_of(each) == level) {
-        only_gained(phases, old phases, level)
+    invariant every rank in 0..rank_count {
+      if (old devices).all(each => spec_rank(each.priority) == rank) {
+        only_gained(phases, old phases, rank)
       }
     }
 
@@ -212,19 +217,19 @@ fn place_anywhere(edit phases: [Phase; 3], take devices: List<Device>) -> List<D
 spec fn is_shut_out(device: Device, phases: [Phase; 3]) -> Bool {
   every index in 0..3 {
     if may_use(device, index) {
-      staying(phases[index].devices, level_of(device)) + device.current.units
+      staying(phases[index].devices, spec_rank(device.priority)) + device.current.units
         > phases[index].rating.units
     }
   }
 }
 
-// Each phase has at least what it had, and anything new is of this level.
-spec fn only_gained(phases: [Phase; 3], before: [Phase; 3], level: Int) -> Bool {
+// Each phase has at least what it had, and anything new is of this rank.
+spec fn only_gained(phases: [Phase; 3], before: [Phase; 3], rank: Int) -> Bool {
   every index in 0..3 {
-    every other in 1..=10 {
+    every other in 0..rank_count {
       staying(phases[index].devices, other)
         == staying(before[index].devices, other)
-          + if other >= level {
+          + if other >= rank {
             phases[index].current.units - before[index].current.units
           } else {
             0
@@ -283,7 +288,7 @@ pub spec fn Plan.passes_over_none(self, ratings: Ratings) -> Bool {
   every device in @unplaced {
     every index in 0..3 {
       if may_use(device, index) {
-        staying(@phases[index].devices, level_of(device)) + device.current.units
+        staying(@phases[index].devices, spec_rank(device.priority)) + device.current.units
           > ratings[index].units
       }
     }
@@ -295,12 +300,9 @@ pub spec fn may_use(device: Device, index: Int) -> Bool {
   if device.phase is some(number) { index == number - 1 } else { true }
 }
 
-// A device's priority, with none as 10. The claims mustn't rely on rank_of, which they check.
-pub spec fn level_of(device: Device) -> Int { device.priority else 10 }
-
-// The current of the devices that are at least as important as this level.
-spec fn staying(devices: [Device], level: Int) -> Int {
-  devices.sum(device => if level_of(device) <= level { device.current.units } else { 0 })
+// The current of the devices that are at least as important as this rank.
+spec fn staying(devices: [Device], rank: Int) -> Int {
+  devices.sum(device => if spec_rank(device.priority) <= rank { device.current.units } else { 0 })
 }
 
 spec fn drawn_by(devices: [Device]) -> Int { devices.sum(device => device.current.units) }

@@ -1,6 +1,6 @@
 // Which of two plans for the same devices and breakers is the better, by README.md's order.
-import ./plans { Device, Plan, Ratings, level_of, may_use }
-import ./priorities { rank_count, rank_of }
+import ./plans { Device, Plan, Ratings, may_use }
+import ./priorities { rank_count, rank_of, spec_rank }
 
 pub fn loses_to(plan: Plan, other: Plan, ratings: Ratings) -> Bool {
   claim result == is_worse(plan, other, ratings)
@@ -16,7 +16,7 @@ pub fn loses_to(plan: Plan, other: Plan, ratings: Ratings) -> Bool {
 
 // The nanoamperes that are left out of each rank.
 fn shortfalls(plan: Plan, ratings: Ratings) -> [i128; rank_count] {
-  claim every rank in 0..rank_count { result[rank] == left_out(plan, ratings, rank + 1) }
+  claim every rank in 0..rank_count { result[rank] == left_out(plan, ratings, rank) }
 
   var totals = [i128(0); rank_count]
   for device in plan.unplaced {
@@ -37,25 +37,25 @@ fn gap(plan: Plan) -> Int {
 // It leaves out more at the first priority where they differ by more than rounding. If there's no
 // such priority, it's less even.
 pub spec fn is_worse(plan: Plan, other: Plan, ratings: Ratings) -> Bool {
-  loses_by_priority = any level in 1..=10 {
-    leaves_out_more(plan, other, ratings, level)
-      and every earlier in 1..level { not leaves_out_more(other, plan, ratings, earlier) }
+  loses_by_priority = any rank in 0..rank_count {
+    leaves_out_more(plan, other, ratings, rank)
+      and every earlier in 0..rank { not leaves_out_more(other, plan, ratings, earlier) }
   }
 
-  wins_a_priority = any level in 1..=10 { leaves_out_more(other, plan, ratings, level) }
+  wins_a_priority = any rank in 0..rank_count { leaves_out_more(other, plan, ratings, rank) }
   loses_by_priority or (not wins_a_priority and spec_gap(plan) > spec_gap(other))
 }
 
 // The difference is over a millionth, or over a milliampere.
-spec fn leaves_out_more(plan: Plan, other: Plan, ratings: Ratings, level: Int) -> Bool {
-  extra = left_out(plan, ratings, level) - left_out(other, ratings, level)
-  extra * 1_000_000 > left_out(other, ratings, level) or extra > 1_000_000
+spec fn leaves_out_more(plan: Plan, other: Plan, ratings: Ratings, rank: Int) -> Bool {
+  extra = left_out(plan, ratings, rank) - left_out(other, ratings, rank)
+  extra * 1_000_000 > left_out(other, ratings, rank) or extra > 1_000_000
 }
 
 // A device that no plan could place doesn't count.
-spec fn left_out(plan: Plan, ratings: Ratings, level: Int) -> Int {
+spec fn left_out(plan: Plan, ratings: Ratings, rank: Int) -> Int {
   plan.unplaced.sum(device => {
-    if level_of(device) == level and could_be_placed(device, ratings) {
+    if spec_rank(device.priority) == rank and could_be_placed(device, ratings) {
       device.current.units
     } else {
       0

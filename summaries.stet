@@ -1,6 +1,6 @@
 // What a plan does for each priority. It's worked out from the plan's own lists.
-import ./plans { Device, Plan, level_of }
-import ./priorities { Priority, rank_count, rank_of }
+import ./plans { Device, Plan }
+import ./priorities { Priority, priority_at, rank_count, rank_of, spec_rank }
 import ./units { Amperes, Current }
 
 // Some devices, and what they draw together. That can be more than a Current holds.
@@ -13,12 +13,12 @@ pub data SummaryEntry { priority: Priority?, placed: Subtotal, unplaced: Subtota
 
 pub fn summary_of(plan: Plan) -> List<SummaryEntry> {
   // Each entry counts just the devices that have its priority, and every device has such an entry.
-  claim every entry in result { entry.describes(plan) and is_used(plan, entry.level()) }
-  claim every level in 1..=10 {
-    if is_used(plan, level) { result.any(entry => entry.level() == level) }
+  claim every entry in result { entry.describes(plan) and is_used(plan, entry.rank()) }
+  claim every rank in 0..rank_count {
+    if is_used(plan, rank) { result.any(entry => entry.rank() == rank) }
   }
 
-  claim every at in 1..result.size { result[at - 1].level() < result[at].level() }
+  claim every at in 1..result.size { result[at - 1].rank() < result[at].rank() }
 
   // So no device is lost or counted twice, and nor is any current.
   claim result.sum(entry => entry.placed.count + entry.unplaced.count)
@@ -38,14 +38,14 @@ pub fn summary_of(plan: Plan) -> List<SummaryEntry> {
   var entries = List<SummaryEntry>()
   for rank in 0..rank_count {
     invariant every entry in entries {
-      entry.describes(plan) and is_used(plan, entry.level()) and entry.level() <= rank
+      entry.describes(plan) and is_used(plan, entry.rank()) and entry.rank() < rank
     }
 
-    invariant every level in 1..=10 {
-      if level <= rank and is_used(plan, level) { entries.any(entry => entry.level() == level) }
+    invariant every done in 0..rank_count {
+      if done < rank and is_used(plan, done) { entries.any(entry => entry.rank() == done) }
     }
 
-    invariant every at in 1..entries.size { entries[at - 1].level() < entries[at].level() }
+    invariant every at in 1..entries.size { entries[at - 1].rank() < entries[at].rank() }
     invariant entries.sum(entry => entry.placed.count + entry.unplaced.count)
       == placed[..rank].sum(each => each.count) + unplaced[..rank].sum(each => each.count)
     invariant entries.sum(entry => entry.placed.nanoamperes)
@@ -53,7 +53,7 @@ pub fn summary_of(plan: Plan) -> List<SummaryEntry> {
 
     if placed[rank].count == 0 and unplaced[rank].count == 0 { continue }
 
-    priority = Priority.of(rank + 1)
+    priority = priority_at(rank)
     entries.push(SummaryEntry { priority, placed: placed[rank], unplaced: unplaced[rank] })
   }
 
@@ -62,9 +62,8 @@ pub fn summary_of(plan: Plan) -> List<SummaryEntry> {
 
 fn count_in(edit subtotals: [Subtotal; rank_count], devices: [Device]) {
   claim every rank in 0..rank_count {
-    subtotals[rank].count == (old subtotals)[rank].count + count_at(devices, rank + 1)
-      and subtotals[rank].nanoamperes
-        == (old subtotals)[rank].nanoamperes + drawn_at(devices, rank + 1)
+    subtotals[rank].count == (old subtotals)[rank].count + count_at(devices, rank)
+      and subtotals[rank].nanoamperes == (old subtotals)[rank].nanoamperes + drawn_at(devices, rank)
   }
 
   claim every rank in 0..rank_count {
@@ -84,32 +83,32 @@ fn count_in(edit subtotals: [Subtotal; rank_count], devices: [Device]) {
   }
 }
 
-spec fn SummaryEntry.level(self) -> Int { @priority else 10 }
+spec fn SummaryEntry.rank(self) -> Int { spec_rank(@priority) }
 
 spec fn SummaryEntry.describes(self, plan: Plan) -> Bool {
   [l1, l2, l3] = plan.phases
-  level = @level()
+  rank = @rank()
   @placed.count
-      == count_at(l1.devices, level) + count_at(l2.devices, level) + count_at(l3.devices, level)
+      == count_at(l1.devices, rank) + count_at(l2.devices, rank) + count_at(l3.devices, rank)
     and @placed.nanoamperes
-      == drawn_at(l1.devices, level) + drawn_at(l2.devices, level) + drawn_at(l3.devices, level)
-    and @unplaced.count == count_at(plan.unplaced, level)
-    and @unplaced.nanoamperes == drawn_at(plan.unplaced, level)
+      == drawn_at(l1.devices, rank) + drawn_at(l2.devices, rank) + drawn_at(l3.devices, rank)
+    and @unplaced.count == count_at(plan.unplaced, rank)
+    and @unplaced.nanoamperes == drawn_at(plan.unplaced, rank)
 }
 
-spec fn is_used(plan: Plan, level: Int) -> Bool {
+spec fn is_used(plan: Plan, rank: Int) -> Bool {
   [l1, l2, l3] = plan.phases
-  count_at(l1.devices, level)
-      + count_at(l2.devices, level)
-      + count_at(l3.devices, level)
-      + count_at(plan.unplaced, level)
+  count_at(l1.devices, rank)
+      + count_at(l2.devices, rank)
+      + count_at(l3.devices, rank)
+      + count_at(plan.unplaced, rank)
     > 0
 }
 
-spec fn count_at(devices: [Device], level: Int) -> Int {
-  devices.count(device => level_of(device) == level)
+spec fn count_at(devices: [Device], rank: Int) -> Int {
+  devices.count(device => spec_rank(device.priority) == rank)
 }
 
-spec fn drawn_at(devices: [Device], level: Int) -> Int {
-  devices.sum(device => if level_of(device) == level { device.current.units } else { 0 })
+spec fn drawn_at(devices: [Device], rank: Int) -> Int {
+  devices.sum(device => if spec_rank(device.priority) == rank { device.current.units } else { 0 })
 }
