@@ -2,16 +2,14 @@
 //
 // `n` is how many ranks of priority are told apart. A search that has only one doesn't pay for ten.
 import ./currents { Currents }
-import ./plans { PhaseIndex, phase_indexes }
+import ./plans { PhaseIndex, can_go_on, phase_indexes }
 import ./priorities { Rank, rank_count }
 
 // A device as the search sees it. Its rank is below the search's `n`.
 pub data Load { current: F64, rank: Rank = 0, tie: PhaseIndex? = none }
 
-pub fn Load.can_go_on(self, index: PhaseIndex) -> Bool { @tie is none or @tie == index }
-
 pub fn Load.fits(self, index: PhaseIndex, totals: Currents, ratings: Currents) -> Bool {
-  @can_go_on(index) and totals.has_room(index, @current, ratings)
+  can_go_on(@tie, index) and totals.has_room(index, @current, ratings)
 }
 
 // Lower is better. Leaving out less current of each rank in turn comes first, and then the gap

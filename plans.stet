@@ -14,10 +14,11 @@ pub data Device {
   phase: PhaseNumber? = none,
 }
 
-// 1, 2 or 3, for L1, L2 or L3.
+// This is what callers give and see: 1, 2 or 3, for L1, L2 or L3.
 pub type PhaseNumber = Int where 1 <= it <= 3
 
-// This counts from 0. It's only a byte, since the search keeps several for each device.
+// The same phase counted from 0, so that it can index an array. It's only a byte, since the search
+// keeps several for each device.
 pub type PhaseIndex = u8 where it < 3
 
 pub const phase_indexes: [PhaseIndex; 3] = [0, 1, 2]
@@ -40,16 +41,17 @@ pub data Plan { phases: [Phase; 3], unplaced: List<Device>, is_best: Bool = fals
 // One entry for each priority in the inventory, with the most important first and none last.
 pub fn Plan.summary(self) -> List<SummaryEntry> { summaries.summary_of(self) }
 
-internal fn Device.can_go_on(self, index: PhaseIndex) -> Bool {
-  @phase is none or @phase == index + 1
-}
+// The phase that it's tied to, as an index. Planning only ever reads a tie in this form.
+internal fn Device.tie(self) -> PhaseIndex? { @phase.map(number => PhaseIndex(number - 1)) }
+
+pub fn can_go_on(tie: PhaseIndex?, index: PhaseIndex) -> Bool { tie is none or tie == index }
 
 internal fn Device.suits_a_breaker(self, ratings: Ratings) -> Bool {
-  phase_indexes.any(index => @can_go_on(index) and @current <= ratings[index])
+  phase_indexes.any(index => can_go_on(@tie(), index) and @current <= ratings[index])
 }
 
 fn can_take(phases: [Phase; 3], index: PhaseIndex, device: Device) -> Bool {
-  device.can_go_on(index) and phases[index].has_room_for(device)
+  can_go_on(device.tie(), index) and phases[index].has_room_for(device)
 }
 
 fn Phase.has_room_for(self, device: Device) -> Bool { device.current <= @rating - @current }

@@ -58,9 +58,7 @@ pub fn propose(devices: [Device], ratings: Ratings, effort: Size = default_effor
   }
 
   if has_ties {
-    for position, at in order {
-      if devices[at].phase is some(number) { loads[position].tie = PhaseIndex(number - 1) }
-    }
+    for position, at in order { loads[position].tie = devices[at].tie() }
   }
 
   is_exact = loads.sum(load => load.current) < exact_limit
