@@ -5,8 +5,9 @@ import random
 import ./currents { Currents, exact_limit, as_float }
 import ./exhaustive { Puzzle }
 import ./layouts { Goal, Layout, Load, Score, Tally, passes_over }
+import ./lineups { Lineup }
 import ./plans { Device, PhaseIndex, Ratings }
-import ./priorities { Rank, rank_count, rank_of }
+import ./priorities { Rank, rank_count }
 import ./units { Current }
 
 // How many steps a search may take, since trying every layout of a large inventory would never end.
@@ -33,34 +34,7 @@ type Search<n> {
 }
 
 pub fn propose(devices: [Device], ratings: Ratings, effort: Size = default_effort) -> Proposal {
-  // A long list of devices is slow to read, and more so out of order. So this takes one pass, and
-  // the currents get a list of their own.
-  var sizes = List<Current>(), order = List<Size>(), is_mixed = false, has_ties = false
-  sizes.reserve(devices.size)
-  order.reserve(devices.size)
-  for at, device in devices {
-    sizes.push(device.current)
-    if not device.suits_a_breaker(ratings) { continue }
-
-    order.push(at)
-    if device.priority != devices[order[0]].priority { is_mixed = true }
-    if device.phase is not none { has_ties = true }
-  }
-
-  // Equal loads have to end up side by side, for the search to see that they're interchangeable.
-  if is_mixed { order.sort_by_int(at => rank_of(devices[at].priority)) }
-  if has_ties { order.sort_by_int(at => devices[at].phase else 4) }
-  order.sort_by_int(at => -sizes[at].units)
-
-  var loads = order.map(at => Load { current: as_float(sizes[at]) })
-  if is_mixed {
-    for position, at in order { loads[position].rank = rank_of(devices[at].priority) }
-  }
-
-  if has_ties {
-    for position, at in order { loads[position].tie = devices[at].tie() }
-  }
-
+  Lineup { loads, positions, is_mixed } = Lineup.of(devices, ratings)
   is_exact = loads.sum(load => load.current) < exact_limit
   found = if is_mixed {
     by_priority(loads, Currents.of(ratings), effort)
@@ -69,7 +43,7 @@ pub fn propose(devices: [Device], ratings: Ratings, effort: Size = default_effor
   }
 
   var choices = List<PhaseIndex?>.filled(devices.size, none)
-  for position, at in order { choices[at] = found.choices[position] }
+  for member, at in positions { choices[at] = found.choices[member] }
   Proposal { choices, is_best: found.is_best and is_exact }
 }
 
