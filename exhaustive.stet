@@ -9,13 +9,17 @@ pub data Puzzle<n> {
   start: Tally<n>,
   ratings: Currents,
   goal: Goal<n> = Goal {},
-  reserved: F64 = 0.0,  // The phases have to keep this much room between them, if `n` is over 1.
+  reserved: F64 = 0.0,  // The phases have to keep this much room between them, for other ranks.
 
   // An allowance can be enough for a whole load, if that's tiny. This rules out spending it on one
   // that a less important load could make way for. It's only for a puzzle that has every load
   // that can be moved.
   is_strict: Bool = false,
 }
+
+// This is only for speed. One rank has nothing reserved, so its innermost loop can skip those
+// tests.
+const may_reserve<n>: Bool = n > 1
 
 // If the search finished, no layout is better than `better`, or than the score to beat if it's
 // none.
@@ -66,7 +70,7 @@ fn Puzzle.might_beat(self, best: Score<n>, tally: Tally<n>, remaining: [F64; n])
     if spare >= smallest { room += spare }
   }
 
-  if n > 1 { room = min(room, @unreserved(tally)) }
+  if may_reserve<n> { room = min(room, @unreserved(tally)) }
 
   // `needed` is what it has to place to leave out no more than `best` does, of the ranks so far.
   var needed = 0.0
@@ -98,7 +102,7 @@ fn Puzzle.extend(self, branch: Branch<n>, has_ties_left: Bool, edit pending: Lis
   depth = branch.depth + 1
   pending.push(Branch { depth, choice: none, tally: branch.tally.plus(load, none) })
 
-  if n > 1 and load.current > @unreserved(branch.tally) { return }
+  if may_reserve<n> and load.current > @unreserved(branch.tally) { return }
 
   is_repeat = branch.depth > 0 and load == @loads[branch.depth - 1]
   earliest = if is_repeat { branch.choice else return } else { 0 }

@@ -1,6 +1,7 @@
 // A candidate answer in the search, and how two of them compare.
 //
-// `n` is how many ranks of priority are told apart. A search that has only one doesn't pay for ten.
+// `n` is how many ranks are told apart. It's 1 if the loads are equally important, so that such a
+// search doesn't pay for ten.
 import ./currents { Currents }
 import ./plans { PhaseIndex, can_go_on, phase_indexes }
 import ./priorities { Rank, rank_count }
@@ -27,6 +28,8 @@ pub fn Tally.plus(self, load: Load, choice: PhaseIndex?) -> Tally<n> {
   }
 
   var unplaced = @unplaced
+
+  // The test is only for speed. The rank is 0 anyway, and this way that's known at build time.
   unplaced[if n == 1 { 0 } else { load.rank }] += load.current
   Tally { totals: @totals, unplaced }
 }

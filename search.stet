@@ -33,6 +33,10 @@ type Search<n> {
   is_best: Bool = false,
 }
 
+// A search of several ranks has to keep less important loads from taking the room of more important
+// ones. What it does about that changes its answers, so a search of one rank mustn't do it too.
+const guards_ranks<n>: Bool = n > 1
+
 pub fn propose(devices: [Device], ratings: Ratings, effort: Size = default_effort) -> Proposal {
   Lineup { loads, positions, is_mixed } = Lineup.of(devices, ratings)
   is_exact = loads.sum(load => load.current) < exact_limit
@@ -64,7 +68,9 @@ fn Search.score(self) -> Score<n> { @best.tally.score(@goal) }
 
 fn Search.consider(edit self, take layout: Layout<n>) {
   if layout.tally.score(@goal) >= @score() { return }
-  if n == 1 or not passes_over(@loads, layout.choices, @ratings - @start.totals) { @best = layout }
+  if guards_ranks<n> and passes_over(@loads, layout.choices, @ratings - @start.totals) { return }
+
+  @best = layout
 }
 
 // Returns the steps that it took, as each way of searching does.
@@ -84,30 +90,28 @@ fn Search.settle_largest(edit self, max_steps: Int) -> Int {
     decreases max_steps - steps
 
     count = min(count + 1 + count / 2, @loads.size)
-    is_whole = count == @loads.size
-    puzzle = Puzzle {
-      loads: @loads[..count],
-      start: @start,
-      ratings: @ratings,
-      goal: @goal,
-      reserved: if n > 1 { @owed_after(count) } else { 0.0 },
-      is_strict: is_whole and n > 1,
-    }
-
-    outcome = puzzle.solve(@rival_for(count).score(@goal), max_steps - steps)
+    (puzzle, rival) = (@puzzle_of_largest(count), @rival_for(count))
+    outcome = puzzle.solve(rival.score(@goal), max_steps - steps)
     if outcome.better is some(layout) { @consider(layout.filled(@loads, @ratings)) }
-    @is_best = is_whole and outcome.is_finished
+    @is_best = count == @loads.size and outcome.is_finished
     steps += outcome.steps + @loads.size
   }
 
   steps
 }
 
+fn Search.puzzle_of_largest(self, count: Size) -> Puzzle<n> {
+  puzzle = Puzzle { loads: @loads[..count], start: @start, ratings: @ratings, goal: @goal }
+  if not guards_ranks<n> { return puzzle }
+
+  Puzzle { ..puzzle, reserved: @owed_after(count), is_strict: count == @loads.size }
+}
+
 // What a layout of the largest loads has to beat. Largest first won't do for several ranks, since
 // it may take the room that's reserved.
 fn Search.rival_for(self, count: Size) -> Tally<n> {
   if count == @loads.size { return @best.tally }
-  if n == 1 {
+  if not guards_ranks<n> {
     return Layout { tally: @start }.filled(@loads[..count], @ratings).tally
   }
 
