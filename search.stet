@@ -6,6 +6,7 @@ import ./currents { Currents, exact_limit, as_float }
 import ./exhaustive { Puzzle }
 import ./layouts { Goal, Layout, Load, Score, Tally, passes_over }
 import ./lineups { Lineup }
+import ./margins { float_margin_for }
 import ./plans { Device, PhaseIndex, Ratings }
 import ./priorities { Rank, rank_count }
 import ./units { Current }
@@ -15,9 +16,6 @@ pub const default_effort = 4_000_000
 
 // A group has to be small enough to search in full many times over.
 const group_size = 10
-
-// This is a milliampere, which covers the rounding of a million ratings.
-const max_margin = 1_000_000.0
 
 // A choice for each device, in the same order. `is_best` says that no better one exists.
 pub data Proposal { choices: List<PhaseIndex?>, is_best: Bool }
@@ -135,15 +133,11 @@ fn Search.owed_after(self, count: Size) -> F64 {
   owed + 2.0 * smallest
 }
 
-// How much more than the least can be left out, and still count as only rounding.
-fn margin_for(least: F64) -> F64 { min(least / 1_000_000.0, max_margin).floor() }
-
-// Each rating's current was rounded, so two layouts that leave out the same load can differ by some
-// nanoamperes, and that mustn't count for more than evenness. Once the least that can be left out
-// is known, this finds the most even layout that's within a millionth of it.
+// Once the least that can be left out is known, this finds the most even layout that's within the
+// margin of it.
 fn even_out_within_margin(edit search: Search<1>, max_steps: Int) {
   [least] = search.best.tally.unplaced
-  margin = margin_for(least)
+  margin = float_margin_for(least)
   if margin == 0.0 { return }
 
   // A gap that's within the margin is as good, and ruling those out could take every step.

@@ -1,4 +1,5 @@
 // Which of two plans for the same devices and breakers is the better, by README.md's order.
+import ./margins { margin_for }
 import ./plans { Device, Plan, Ratings, may_use }
 import ./priorities { rank_count, rank_of, spec_rank }
 
@@ -7,7 +8,7 @@ pub fn loses_to(plan: Plan, other: Plan, ratings: Ratings) -> Bool {
 
   (ours, theirs) = (shortfalls(plan, ratings), shortfalls(other, ratings))
   for rank in 0..rank_count {
-    margin = min(min(ours[rank], theirs[rank]) / 1_000_000, 1_000_000)
+    margin = margin_for(min(ours[rank], theirs[rank]))
     if (ours[rank] - theirs[rank]).abs() > margin { return ours[rank] > theirs[rank] }
   }
 
@@ -46,10 +47,12 @@ pub spec fn is_worse(plan: Plan, other: Plan, ratings: Ratings) -> Bool {
   loses_by_priority or (not wins_a_priority and spec_gap(plan) > spec_gap(other))
 }
 
-// The difference is over a millionth, or over a milliampere.
+// The difference is over a millionth, or over a milliampere. It mustn't rely on margin_for, which
+// it checks.
 spec fn leaves_out_more(plan: Plan, other: Plan, ratings: Ratings, rank: Int) -> Bool {
   extra = left_out(plan, ratings, rank) - left_out(other, ratings, rank)
-  extra * 1_000_000 > left_out(other, ratings, rank) or extra > 1_000_000
+  (million, milliampere) = (1_000_000, 1_000_000)
+  extra * million > left_out(other, ratings, rank) or extra > milliampere
 }
 
 // A device that no plan could place doesn't count.

@@ -56,7 +56,7 @@ fn Triage.settle(edit self, rank: Rank) {
   }
 
   least = @layout.tally.unplaced[rank]
-  @goal.allowances[rank] = least + margin_for(least + too_large)
+  @goal.allowances[rank] = least + float_margin_for(least + too_large)
   @room -= max(newcomers.sum(at => @loads[at].current) - @goal.allowances[rank], 0.0)
 }
 
