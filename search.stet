@@ -53,6 +53,8 @@ pub fn propose(devices: [Device], ratings: Ratings, effort: Size = default_effor
 fn as_equals(take loads: List<Load>, ratings: Currents, effort: Size) -> Proposal {
   var search = Search<1>.new(loads, ratings)
   _ = search.improve(effort)
+
+  // A search that has found the best has no use for the half of its effort that was for mending.
   if search.is_best { even_out_within_margin(edit search, effort / 2) }
   Proposal { choices: take search.best.choices, is_best: search.is_best }
 }
@@ -72,11 +74,16 @@ fn Search.consider(edit self, take layout: Layout<n>) {
 }
 
 // Returns the steps that it took, as each way of searching does.
+//
+// Settling gets half of the effort, since only that can rule out every better layout. The ways of
+// mending a layout share the other half equally, as there's no telling which an inventory needs.
+// The shares aren't tuned, but changing one changes plans.
 fn Search.improve(edit self, effort: Int) -> Int {
-  steps = @settle_largest(effort / 2)
-  if @is_best or @loads.all(load => load.tie is none) { return steps + @rework_groups(effort / 2) }
+  (half, quarter) = (effort / 2, effort / 4)
+  steps = @settle_largest(half)
+  if @is_best or @loads.all(load => load.tie is none) { return steps + @rework_groups(half) }
 
-  steps + @spread_around_ties(effort / 4) + @rework_groups(effort / 4)
+  steps + @spread_around_ties(quarter) + @rework_groups(quarter)
 }
 
 // Finds the best layout of the few largest loads and fills in the rest, and then does the same with

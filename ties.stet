@@ -9,6 +9,8 @@ fn Search.spread_around_ties(edit self, max_steps: Int) -> Int {
   untied = List.filled_by(@loads.size, at => at).filter(at => @loads[at].tie is none)
   var around = Search.new(untied.map(at => @loads[at]), @ratings, start: @hoped_for())
   around.goal = @goal
+
+  // These loads have no ties, so they share the steps as `improve` does for such loads.
   steps = around.settle_largest(max_steps / 2) + around.rework_groups(max_steps / 2)
 
   // The room that was only hoped for is shared out last, so an untied load that didn't fit around

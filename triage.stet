@@ -45,6 +45,9 @@ fn Triage.settle(edit self, rank: Rank) {
 
   for at in newcomers { @layout.place(at, @loads[at], @ratings) }
   @members.extend(newcomers)
+
+  // Each rank gets half of what's left. So the most important get the most, and there's always some
+  // for the later ranks and for evenness.
   if @layout.tally.unplaced[rank] > 0.0 { @improve(@steps_left / 2) }
 
   // A search that's cut short can free room without using it.
