@@ -136,11 +136,7 @@ spec fn stands_for(
 // `effort` is roughly how many steps it may spend on looking for a better plan. More than the
 // default also costs a search at the default, whose plan it never does worse than.
 pub fn Inventory.plan(self, ratings: Ratings, effort: Size = default_effort) -> Plan {
-  claim result.lists_each_once(@devices)
-  claim plans.keeps_ties(result.phases)
-  claim result.trips_no_breaker(ratings) and result.reports(ratings)
-  claim result.leaves_out_none_that_fits(ratings)
-  claim result.passes_over_none(ratings)
+  claim result.keeps_the_rules(@devices, ratings)
   claim terminates
 
   // Whoever wired a device in finds it on that phase, or is told that it's left out.

@@ -101,13 +101,7 @@ pub fn assemble(devices: [Device], ratings: Ratings, proposal: [PhaseIndex?]) ->
     }
 
     invariant every each in unplaced {
-      spec_rank(each.priority) < rank and is_shut_out(each, phases)
-    }
-
-    invariant every each in unplaced {
-      every index in 0..3 {
-        if may_use(each, index) { not phases[index].has_room_for(each) }
-      }
+      spec_rank(each.priority) < rank and is_shut_out(each, phases, ratings)
     }
 
     if not is_used { continue }
@@ -216,15 +210,6 @@ fn place_anywhere(edit phases: [Phase; 3], take devices: List<Device>) -> List<D
   unplaced
 }
 
-spec fn is_shut_out(device: Device, phases: [Phase; 3]) -> Bool {
-  every index in 0..3 {
-    if may_use(device, index) {
-      staying(phases[index].devices, spec_rank(device.priority)) + device.current.units
-        > phases[index].rating.units
-    }
-  }
-}
-
 // Each phase has at least what it had, and anything new is of this rank.
 spec fn only_gained(phases: [Phase; 3], before: [Phase; 3], rank: Int) -> Bool {
   every index in 0..3 {
@@ -246,11 +231,11 @@ spec fn times_placed(phases: [Phase; 3], device: Device) -> Int {
     + phases[2].devices.count_of(device)
 }
 
+// The rules for every plan. `assemble` proves them, and Inventory.plan promises them to callers.
 pub spec fn Plan.keeps_the_rules(self, devices: [Device], ratings: Ratings) -> Bool {
   @lists_each_once(devices)
     and keeps_ties(@phases)
     and @trips_no_breaker(ratings)
-    and @leaves_out_none_that_fits(ratings)
     and @passes_over_none(ratings)
     and @reports(ratings)
 }
@@ -274,24 +259,29 @@ pub spec fn Plan.reports(self, ratings: Ratings) -> Bool {
   every index in 0..3 { @phases[index].rating == ratings[index] }
 }
 
+pub spec fn Plan.passes_over_none(self, ratings: Ratings) -> Bool {
+  claim if result { @leaves_out_none_that_fits(ratings) }
+
+  every device in @unplaced { is_shut_out(device, @phases, ratings) }
+}
+
+// It wouldn't fit on any phase that it may use, even if that phase's less important devices were
+// taken off.
+spec fn is_shut_out(device: Device, phases: [Phase; 3], ratings: Ratings) -> Bool {
+  every index in 0..3 {
+    if may_use(device, index) {
+      staying(phases[index].devices, spec_rank(device.priority)) + device.current.units
+        > ratings[index].units
+    }
+  }
+}
+
+// This is the plainest harm that passes_over_none rules out, and it follows from that alone.
 pub spec fn Plan.leaves_out_none_that_fits(self, ratings: Ratings) -> Bool {
   every device in @unplaced {
     every index in 0..3 {
       if may_use(device, index) {
         drawn_by(@phases[index].devices) + device.current.units > ratings[index].units
-      }
-    }
-  }
-}
-
-// No unplaced device would fit on a phase that it may use, if that phase's less important devices
-// were taken off.
-pub spec fn Plan.passes_over_none(self, ratings: Ratings) -> Bool {
-  every device in @unplaced {
-    every index in 0..3 {
-      if may_use(device, index) {
-        staying(@phases[index].devices, spec_rank(device.priority)) + device.current.units
-          > ratings[index].units
       }
     }
   }
