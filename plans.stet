@@ -39,7 +39,11 @@ pub type Phase {
 pub data Plan { phases: [Phase; 3], unplaced: List<Device>, is_best: Bool = false }
 
 // One entry for each priority in the inventory, with the most important first and none last.
-pub fn Plan.summary(self) -> List<SummaryEntry> { summaries.summary_of(self) }
+pub fn Plan.summary(self) -> List<SummaryEntry> {
+  claim summaries.is_summary_of(result, self)
+
+  summaries.summary_of(self)
+}
 
 // The phase that it's tied to, as an index. Planning only ever reads a tie in this form.
 internal fn Device.tie(self) -> PhaseIndex? { @phase.map(number => PhaseIndex(number - 1)) }

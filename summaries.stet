@@ -11,23 +11,33 @@ pub fn Subtotal.current(self) -> Current? { Current.of(Amperes.units(try Int.of(
 
 pub data SummaryEntry { priority: Priority?, placed: Subtotal, unplaced: Subtotal }
 
+// Plan.summary promises this to callers.
+pub spec fn is_summary_of(entries: [SummaryEntry], plan: Plan) -> Bool {
+  has_each_priority(entries, plan)
+    and entries.all(entry => entry.describes(plan))
+    and adds_up(entries, plan)
+}
+
+// There's one entry for each priority that a device has, in order, and no other.
+spec fn has_each_priority(entries: [SummaryEntry], plan: Plan) -> Bool {
+  entries.all(entry => is_used(plan, entry.rank()))
+    and every rank in 0..rank_count {
+      if is_used(plan, rank) { entries.any(entry => entry.rank() == rank) }
+    }
+    and every at in 1..entries.size { entries[at - 1].rank() < entries[at].rank() }
+}
+
+// No device is lost or counted twice, and nor is any current.
+spec fn adds_up(entries: [SummaryEntry], plan: Plan) -> Bool {
+  [l1, l2, l3] = plan.phases
+  devices = l1.devices.size + l2.devices.size + l3.devices.size + plan.unplaced.size
+  supplied = l1.current.units + l2.current.units + l3.current.units
+  entries.sum(entry => entry.placed.count + entry.unplaced.count) == devices
+    and entries.sum(entry => entry.placed.nanoamperes) == supplied
+}
+
 pub fn summary_of(plan: Plan) -> List<SummaryEntry> {
-  // Each entry counts just the devices that have its priority, and every device has such an entry.
-  claim every entry in result { entry.describes(plan) and is_used(plan, entry.rank()) }
-  claim every rank in 0..rank_count {
-    if is_used(plan, rank) { result.any(entry => entry.rank() == rank) }
-  }
-
-  claim every at in 1..result.size { result[at - 1].rank() < result[at].rank() }
-
-  // So no device is lost or counted twice, and nor is any current.
-  claim result.sum(entry => entry.placed.count + entry.unplaced.count)
-    == plan.phases[0].devices.size
-      + plan.phases[1].devices.size
-      + plan.phases[2].devices.size
-      + plan.unplaced.size
-  claim result.sum(entry => entry.placed.nanoamperes)
-    == plan.phases[0].current.units + plan.phases[1].current.units + plan.phases[2].current.units
+  claim is_summary_of(result, plan)
 
   var placed = [Subtotal {}; rank_count], unplaced = [Subtotal {}; rank_count]
   count_in(edit placed, plan.phases[0].devices)
@@ -85,6 +95,7 @@ fn count_in(edit subtotals: [Subtotal; rank_count], devices: [Device]) {
 
 spec fn SummaryEntry.rank(self) -> Int { spec_rank(@priority) }
 
+// It counts just the devices that have its priority.
 spec fn SummaryEntry.describes(self, plan: Plan) -> Bool {
   [l1, l2, l3] = plan.phases
   rank = @rank()
