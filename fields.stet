@@ -16,6 +16,7 @@ pub fn Record.tagged(self, tag: Tag) -> read Field? {
 pub trait Rated reads {
   note Tag
 
+  // This can't name a constant, so its last sentence is a copy of `no_tuples`.
   else "A tagged field holds a number, text, a record or a List of records. Skip any other field. A tuple can't be tagged, so a record type is needed in its place."
 
   internal const kind: Kind

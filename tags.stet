@@ -24,17 +24,38 @@ pub table Kind | description: Str {
   tuple        | "a tuple"  // Or a list or an optional of them.
 }
 
+// Rated's `else` in fields.stet has to be plain text, so it repeats this. test/refusals.sh checks
+// that they agree.
 pub const no_tuples = "A tuple can't be tagged, so a record type is needed in its place"
 
 // A field as its type declares it.
 pub data Column { name: Text, tag: Tag?, kind: Kind, place: Place? = none }
 
-table suits(tag: Tag, kind: Kind) -> Bool {
-  :amperes or :volt_amperes or :watts or :watts_at(_) or :power_factor | :integer or :number => true
-  :priority or :phase | :integer            => true
-  :name               | :text               => true
-  :parts              | :record or :records => true
-  _                   | _                   => false
+// Everything that can be wrong with a field.
+type Flaw =
+  | tuple
+  | no_tag
+  | wrong_kind
+  | priority_not_integer
+  | phase_not_integer
+  | no_power_factor
+  | shared_tag
+  | unused_power_factor
+
+// These words follow the field's name.
+fn Flaw.wording(self, kind: Kind) -> Text {
+  match self {
+    :tuple => "holds a tuple. {no_tuples}, unless the field is skipped"
+    :no_tag => "has no unit tag. Tag it, or skip it if it isn't a load"
+    :wrong_kind => "holds {kind.description}, which doesn't suit its tag"
+    :priority_not_integer => "is tagged as a priority, but doesn't hold an integer"
+    :phase_not_integer => "is tagged as a phase, but doesn't hold an integer"
+    :no_power_factor =>
+      "is in watts but has no power factor. Tag a field :power_factor, or use :watts_at"
+    :shared_tag => "shares a tag that only one field can have"
+    :unused_power_factor => "is an unused power factor, since :watts_at and parts have their own. "
+      + "Put it in the same record as its watts and tag those :watts, or skip it"
+  }
 }
 
 table is_load(tag: Tag) -> Bool {
@@ -82,18 +103,16 @@ pub fn checked_tags(record: Str, columns: [Column]) -> List<Tag> fails Refused {
       or columns.count(column => column.tag == :phase) > 1
   }
 
-  for column in columns {
-    if fault(column, columns) is some(why) {
-      fail Refused { message: "{record}.{column.name} {why}.", at: column.place }
-    }
-  }
+  // An unused power factor waits for a second pass, since a field with no tag may be its watts.
+  for is_second_pass in [false, true] {
+    for column in columns {
+      flaw = flaw_alone(column.tag, column.kind) else flaw_among(column, columns) else continue
+      if flaw == :unused_power_factor and not is_second_pass { continue }
 
-  // This comes after the fields' own faults, since one with no tag may be the watts that it's for.
-  if unused_power_factor(columns) is some(column) {
-    fail Refused {
-      message: "{record}.{column.name} is an unused power factor, since :watts_at and parts have "
-        + "their own. Put it in the same record as its watts and tag those :watts, or skip it.",
-      at: column.place,
+      fail Refused {
+        message: "{record}.{column.name} {flaw.wording(column.kind)}.",
+        at: column.place,
+      }
     }
   }
 
@@ -119,7 +138,21 @@ spec fn Column.holds_no_watts(self) -> Bool {
   @tag is some(:amperes | :volt_amperes | :power_factor | :name | :priority | :phase)
 }
 
-fn fault(column: Column, columns: [Column]) -> Text? {
+// Says whether a field's tag suits what it holds.
+table flaw_alone(tag: Tag?, kind: Kind) -> Flaw? {
+  _                        | :tuple              => :tuple
+  none                     | _                   => :no_tag
+  some(:amperes | :volt_amperes | :watts | :watts_at(_) | :power_factor) | :integer or :number => none
+  some(:priority | :phase) | :integer            => none
+  some(:name)              | :text               => none
+  some(:parts)             | :record or :records => none
+  some(:priority)          | _                   => :priority_not_integer
+  some(:phase)             | _                   => :phase_not_integer
+  _                        | _                   => :wrong_kind
+}
+
+// Says whether a field's tag goes with those of the type's other fields.
+fn flaw_among(column: Column, columns: [Column]) -> Flaw? {
   claim if result is none {
     match column.tag {
       some(:power_factor) => columns.count(other => other.tag == :power_factor) <= 1
@@ -129,37 +162,18 @@ fn fault(column: Column, columns: [Column]) -> Text? {
     }
   }
 
-  if column.kind == :tuple {
-    return "holds a tuple. {no_tuples}, unless the field is skipped"
-  }
+  tag = try column.tag
+  if not is_load(tag) and columns.count(other => other.tag == tag) > 1 { return :shared_tag }
+  if tag == :watts and not has_tag(columns, :power_factor) { return :no_power_factor }
 
-  tag = column.tag else return "has no unit tag. Tag it, or skip it if it isn't a load"
-
-  if not suits(tag, column.kind) {
-    if tag == :priority {
-      return "is tagged as a priority, but doesn't hold an integer"
+  // If the type may count watts at another power factor, nobody could tell which was meant.
+  if tag == :power_factor and not has_tag(columns, :watts) {
+    if columns.any(other => other.tag is some(:watts_at(_) | :parts)) {
+      return :unused_power_factor
     }
-
-    if tag == :phase { return "is tagged as a phase, but doesn't hold an integer" }
-
-    return "holds {column.kind.description}, which doesn't suit its tag"
-  }
-
-  if tag == :watts and not columns.any(other => other.tag == :power_factor) {
-    return "is in watts but has no power factor. Tag a field :power_factor, or use :watts_at"
-  }
-
-  if not is_load(tag) and columns.count(other => other.tag == tag) > 1 {
-    return "shares a tag that only one field can have"
   }
 
   none
 }
 
-// A power factor that no watts use, in a type that may count watts at another one. Nobody could
-// tell which of the two was meant.
-fn unused_power_factor(columns: [Column]) -> read Column? {
-  if columns.any(column => column.tag == :watts) { return none }
-  if not columns.any(column => column.tag is some(:watts_at(_) | :parts)) { return none }
-  columns.first_where(column => column.tag == :power_factor)
-}
+fn has_tag(columns: [Column], tag: Tag) -> Bool { columns.any(column => column.tag == tag) }

@@ -59,7 +59,7 @@ Fan is phases.Rated { motor as :amperes }' "$fans" 'the part `is_hired` is a `Bo
 refused '' '[2000.0]' 'A device has to be a record, not a number'
 
 # A tuple has no fields to tag.
-no_tuples="A tuple can't be tagged, so a record type is needed"
+no_tuples="A tuple can't be tagged, so a record type is needed in its place"
 refused '' '[("Urn", 2000)]' "$no_tuples"
 
 rig='data Rig { lamp: F64, pair: (Text, Int) }'
