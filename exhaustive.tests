@@ -14,7 +14,7 @@ test "loads are fitted around the ones that are already there" {
   expect outcome.is_finished and outcome.better?.choices == [1, 2]
 }
 
-test "a layout that only ties isn't reported" {
+test "a layout that's only as good as its rival isn't reported" {
   outcome = puzzle_of(loads_of([5.0, 5.0, 4.0])).solve(Score { unplaced: [0.0], gap: 1.0 }, 1000)
   expect outcome.is_finished and outcome.better is none
 }

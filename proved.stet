@@ -1,5 +1,6 @@
 // The claims on `add` start from the fields that were found. This covers finding them, for one type
-// that has every tag.
+// that has every tag but :priority and :phase. Those hold integers, which are read by way of a
+// float, and that's only tested.
 import ./fields { Field, Rated }
 import ./tags { Tag }
 import ./units { Current, Demand, PowerFactor }

@@ -71,8 +71,8 @@ test "nor does one whose sums were too large to be exact" {
   expect not propose(devices_of([4e6, 4e6, 4e6]), [5e6, 5e6, 5e6]).is_best
 }
 
-// The numbers are few, so that ties and exact fits are common. A step of one nanoampere finds any
-// bound that rounds the wrong way.
+// The numbers are few, so that equal scores and exact fits are common. A step of one nanoampere
+// finds any bound that rounds the wrong way.
 test "small inventories get the model's score" {
   var rng = random.new(1)
   for _ in 0..1500 {

@@ -20,7 +20,7 @@ test "any current that a plan reports can be read back in" (current: Current) {
 
 type Fine = Decimal(18)
 
-test "further places round to the nearest, and a tie to the even digit" {
+test "further places round to the nearest, and an exact half to the even digit" {
   expect current_read_from(Fine(1.000_000_002_500_000_001)) == 1.000_000_003
   expect current_read_from(Fine(1.000_000_002_5)) == 1.000_000_002
   expect current_read_from(Fine(1.000_000_003_5)) == 1.000_000_004

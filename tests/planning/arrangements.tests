@@ -68,7 +68,8 @@ fn best_arrangements(devices: [Device], limits: [Int]) -> List<Arrangement> {
   ways.filter(way => way.gap() == smallest)
 }
 
-// A few amperes and a few microamperes, so that ties, near ties and tiny devices are all common.
+// A few amperes and a few microamperes, so that equal or nearly equal scores and tiny devices are
+// all common.
 fn some_current(edit rng: random.Rng, below: Int) -> Current {
   Amperes.units(1_000_000_000 * rng.below(below) + 1000 * rng.below(2) * rng.below(6))
 }
