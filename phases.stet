@@ -96,7 +96,7 @@ pub fn Inventory.add<R: Rated>(edit self, records: [R], priority: Priority? = no
 
     record = fields.record_of(each)
     place = reading.place_of(record, index)
-    (current, importance, phase) = (
+    (current, its_priority, phase) = (
       reading.current_of(record, @voltage),
       reading.priority_of(record, stand_in: priority),
       reading.phase_of(record),
@@ -105,7 +105,7 @@ pub fn Inventory.add<R: Rated>(edit self, records: [R], priority: Priority? = no
     }
 
     name = place.name else "{place}"
-    added.push(Device { id: @devices.size + index, name, current, priority: importance, phase })
+    added.push(Device { id: @devices.size + index, name, current, priority: its_priority, phase })
   }
 
   @devices.append(added)

@@ -2,14 +2,13 @@
 part ties, triage
 
 import random
-import ./currents { Currents, exact_limit, as_float }
+import ./currents { Currents, exact_limit }
 import ./exhaustive { Puzzle }
 import ./layouts { Goal, Layout, Load, Score, Tally, passes_over }
 import ./lineups { Lineup }
 import ./margins { float_margin_for }
 import ./plans { Device, PhaseIndex, Ratings }
 import ./priorities { Rank, rank_count }
-import ./units { Current }
 
 // How many steps a search may take, since trying every layout of a large inventory would never end.
 pub const default_effort = 4_000_000

@@ -1,7 +1,8 @@
 import random
+import ./currents { as_float }
 import ./helpers { devices_of, is_within, loads_of }
 import ./plans { Plan, assemble }
-import ./units { Amperes }
+import ./units { Amperes, Current }
 
 fn plan_for(currents: [Current], ratings: Ratings, effort: Size = default_effort) -> Plan {
   devices = devices_of(currents)
