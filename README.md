@@ -1,10 +1,18 @@
 # phases
-A Stet package that spreads equipment across a three-phase supply, so that no phase trips. You tag the
-fields of your own record types with their units. It converts each load to amperes, puts whole devices
-on phases as evenly as it can, and lists any that don't fit. If the supply is short, it keeps what you
-say matters most, and equipment that can't be moved stays on the phase that it's wired to.
+This is a Stet package for people who plan power for events and workshops. It spreads their equipment
+across a three-phase supply, so that no phase trips. You tag the fields of your own record types with
+their units. It converts each load to amperes, puts whole devices on phases as evenly as it can, and lists
+any that don't fit. If the supply is short, it keeps what you say matters most, and equipment that can't be
+moved stays on the phase that it's wired to.
 
-Add it with `stet add DIR power/phases`, where DIR is this folder.
+## Making a plan
+Create a project and add the package to it, where DIR is the path of this folder.
+
+    stet new fair tool empty
+    cd fair
+    stet add DIR power/phases
+
+Save this program as src/main.stet, and then `stet run` prints the plan that follows it.
 
 ```stet
 import power/phases
@@ -43,7 +51,7 @@ L2: 8.0 A [Hoist]
 L3: 0.0 A []
 No room for Marquee
 ```
-demo/main.stet is a longer example. Build it with `stet build demo/main.stet -o tmp/demo`.
+There's a longer example in this folder, which you can run with `stet run demo/main.stet`.
 
 ## Tags
 One record is one single-phase device, so list a record for each of twelve equal lamps. Every field
@@ -199,11 +207,11 @@ Currents are exact decimals with nine places. For a breaker's rating that's read
 
 Of the plans that respect the ties, the best leaves out the least current of priority 1, then the least of
 priority 2, and so on, with the devices that have none last. Then it has the smallest gap, in amperes,
-between its heaviest and lightest phases. At each priority, leaving out a little less only by rounding, a
-milliampere at most, doesn't count.
+between its heaviest and lightest phases. At each priority, a difference in what's left out is only
+rounding, and doesn't count, if it's at most a millionth of that and at most a milliampere.
 
-No known method finds the best plan quickly for every inventory, so the search stops after a set
-effort, which takes about a tenth of a second, or up to half a second with mixed priorities.
+No known method finds the best plan quickly for every inventory, so the search stops after a set effort.
+That typically takes a tenth of a second, or about half a second with mixed priorities, and can take longer.
 `plan.is_best` says whether it ruled out every better plan, as it usually does for up to 18 devices. If
 it's false, there may be a more even plan, or one that places more of some priority, or even everything.
 `plan(ratings, effort: 10 * phases.default_effort)` looks for longer. Above the usual effort it makes the
@@ -211,65 +219,47 @@ usual plan first, which adds that plan's time, and keeps it if the longer search
 same input always gives the same plan.
 
 ## What's proved
-For every plan that's returned, at any effort:
-- Each device in the inventory is on exactly one phase or in the unplaced list, whole.
-- Each phase's current is exactly the sum of its devices' currents, and isn't over the rating that you gave.
-- A tied device is on its own phase or is unplaced.
+These hold for every plan that's returned, at any effort:
+- Each device is on exactly one phase or is unplaced, and a tied device is never on another phase.
+- Each phase's current is exactly the sum of its devices' currents, and isn't over its rating.
 - No unplaced device would fit on a phase that it can go on, even if that phase's less important devices
-  were taken off. It might still fit if other devices changed phases, and looking for such moves is only
-  tested. So when `is_best` is false, an important device may be left out needlessly while less important
-  ones are on.
-- The summary has one entry for each priority in the plan, in order. Each entry has the exact counts and
-  `nanoamperes` of the devices with that priority, and what's placed adds up to the three phases' totals.
+  were taken off. It might still fit if other devices changed phases, so when `is_best` is false, an
+  important device may be left out needlessly.
+- `plan.summary()` has the exact counts and `nanoamperes` of each priority, in order, and they add up.
+- A plan at more than the usual effort is never worse than the usual one, apart from the rounding that's
+  described under Plans. Ten times the effort may still do worse than twice.
+- Planning never loops forever.
 
-Planning never loops forever.
+These hold once your records' fields have been found, and their numbers rounded to nine places:
+- `add` keeps the earlier devices and adds one for each record, in order. If a value has a fault that's
+  listed under Refusals, it adds none and gives the index of the first such record. It refuses nothing else.
+- A device gets the current, priority and phase that are described above, counting all of its parts. Each
+  rating's current is rounded down to the nanoampere, and a lower power factor never gives a lower one.
+- A type's tags only pass their check if each field that isn't skipped has a tag that suits it, and no two
+  share `:power_factor`, `:priority` or `:phase`. Its `:watts` must have a power factor, and a power factor
+  beside `:watts_at` or `:parts` must have `:watts` to use it.
 
-A plan at more than the usual effort is never worse than the usual one, by the order under Plans. A
-difference in what's left out counts as rounding if it's at most a millionth of that, and at most a
-milliampere. Each is compared with the usual plan alone, so ten times the effort may still do worse than
-twice. That more effort can give a better plan is only tested.
+## What's only tested
+- **Reading the fields of your own types is only tested,** and the proofs about `add` and tags depend on it.
+  That covers finding each field, its tag and its kind, and rounding its number.
+- **How even a plan is, how much it places and `is_best` are only tested,** against slow models. Those tests
+  nearly always get the best plan, and never one that's wrongly called the best. Inventories of over 100
+  devices are only compared with an estimate.
+- Tests also cover a device's name, the field and wording of a refusal, a fault in a type stopping your
+  build, the order of a plan's lists, a summary's `current()`, and more effort giving better plans.
+- Tests plan 200,000 devices in under two seconds, and a million without a panic. It isn't proved that
+  nothing panics, and parts that are nested over 100,000 deep can run out of stack.
 
-For every `add`, once your records' fields have been found and their numbers rounded to nine places:
-- It keeps the earlier devices, and adds one for each record, in order, with an id of its own. If it
-  refuses, it adds none, and gives the index of the first record at fault.
-- A device's current is the sum of all its ratings and its parts' ratings. Each is converted by its own
-  tag's formula and power factor, at the inventory's voltage, and is rounded down to the nanoampere.
-- A device takes the most important priority that its record or any of its parts gives. If the record
-  gives none of its own, the list's counts in its place.
-- A device is tied to the phase that its record or any of its parts names, and to none if they name none.
-- It refuses every fault in a value that's listed under Refusals, and nothing else. So watts with no power
-  factor are always refused, even in a part.
-- A lower power factor never gives a lower current.
+## Working on the package
+Run `stet test --fix` after each edit, and finish with `stet prove --thorough` and
+`stet test --thorough --scripts`. NOTES.md has the rules that a change has to keep.
 
-A type's tags only pass their check if:
-- Every field that isn't skipped has a tag that suits what it holds.
-- A type with `:watts` has a `:power_factor`.
-- A type with a `:power_factor` has `:watts` of its own, or else has no `:watts_at` and no `:parts`.
-- No two fields share `:power_factor`, `:priority` or `:phase`.
-
-**Reading the fields of your own types is only tested,** and the rules for `add` and for tags all depend on
-it. That means finding each field and its tag, telling what kind of value it holds, and rounding its
-number. Finding and rounding are proved for just one sample type, in proved.stet, which has no integer or
-float rating, list of parts, priority or phase. The tests compare nested records, at any voltage, with a
-model that reads each field by hand.
-
-These are only tested too:
-- A device's name, which field and reason a refusal gives, the number that it quotes, and that a fault in a
-  type stops your build.
-- Turning a summary's `nanoamperes` into its `current()`.
-- That a plan's lists are in the order that devices were added.
-- How even a plan is, how much it places, and `is_best`. No plan in these tests is wrongly called the best.
-  - Plans for up to 7 devices, or 6 with priorities or ties, are compared with trying every arrangement.
-    Small plans at four voltages are also compared with the best for their true, unrounded loads.
-  - Of 600 plans for 20 to 100 devices of two to eight sizes, 595 are the best there is, including all
-    where everything fits. The rest miss it by at most 1% of the supply.
-  - For 18 to 90 devices in round watts, 200 plans with priorities and 200 with ties are all the best there
-    is, though `is_best` is false for most of the larger ones.
-  - Plans for 300 to 200,000 small devices, some of them tied, come within one device of what could be done
-    if current could be poured like water. Other large inventories of many sizes aren't compared with the
-    best.
-- That 200,000 devices are planned in under two seconds, with priorities or ties too.
-- That an inventory with no tied device gets the plan that it got before there were ties, for 1,200
-  inventories of up to 300 devices, at less than the usual effort.
-- That reading and planning don't panic, for up to a million devices. Indexes and sums that aren't proved
-  safe are checked at run time. Parts nested tens of thousands deep can run out of memory.
+| Where | What it holds |
+|-|-|
+| phases.stet | It has all that callers can use. |
+| fields.stet, tags.stet | They take a caller's record apart, and check its type's tags. |
+| reading.stet, refusals.stet | They turn a record into a device or a refusal, as reading_spec.stet specifies. |
+| search.stet and its imports | They propose a phase for each device, and aren't trusted. |
+| plans.stet, summaries.stet | They make a plan from a proposal, and prove its rules. |
+| tests/adding, tests/planning | They test the package as a caller would, with the models in tests/support. |
+| test/ | Its scripts need a built program, for large inventories, long searches and build errors. |
