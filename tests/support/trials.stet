@@ -1,5 +1,4 @@
 // Plans an inventory that's given in whole watts, and scores the plan by those watts.
-import arrays
 import phases { Amperes, Current, Inventory, Plan, Voltage }
 import ./models { Appliance, Batch, Score }
 
@@ -23,14 +22,18 @@ pub fn Trial.run(self, effort: Size = phases.default_effort) -> Outcome {
   var inventory = Inventory(@voltage)
   inventory.add(@appliances)
 
-  plan = inventory.plan(arrays.map(@ratings, watts => @breaker_for(watts)), effort)
+  [l1, l2, l3] = @ratings
+  plan = inventory.plan([@breaker_for(l1), @breaker_for(l2), @breaker_for(l3)], effort)
   Outcome { score: score_of(plan, @appliances), is_best: plan.is_best }
 }
 
 // Scores a plan by what its devices really draw, which `appliances` gives for each id.
 pub fn score_of(plan: Plan, appliances: [Appliance]) -> Score {
-  totals =
-    arrays.map(plan.phases, phase => phase.devices.sum(device => appliances[device.id].watts))
+  var totals = [0, 0, 0]
+  for index, phase in plan.phases {
+    totals[index] = phase.devices.sum(device => appliances[device.id].watts)
+  }
+
   var score = Score { gap: models.gap_of(totals) }
   for device in plan.unplaced {
     score.unplaced[appliances[device.id].rank()] += appliances[device.id].watts
@@ -44,15 +47,14 @@ pub data Solved { trial: Trial, best: Score }
 
 // The model needs small numbers, so the loads and ratings are given in steps of so many watts.
 pub fn Solved.new(steps: [Appliance], ratings: [Int; 3], step: Int, voltage: Voltage) -> Solved {
-  best = models.best_by_totals(steps, ratings)
-  Solved {
-    trial: Trial {
-      appliances: steps.map(each => Appliance { ..each, watts: each.watts * step }),
-      ratings: arrays.map(ratings, rating => rating * step),
-      voltage,
-    },
-    best: Score { unplaced: arrays.map(best.unplaced, left => left * step), gap: best.gap * step },
-  }
+  var best = models.best_by_totals(steps, ratings)
+  for edit unplaced in best.unplaced { unplaced *= step }
+  best.gap *= step
+
+  var trial = Trial { appliances: steps, ratings, voltage }
+  for edit appliance in trial.appliances { appliance.watts *= step }
+  for edit rating in trial.ratings { rating *= step }
+  Solved { trial, best }
 }
 
 // No plan can beat the model, and one that's called the best has to match it.
